@@ -1,6 +1,8 @@
 // The format, written one symbol at a time in the most obvious way. The package's own code is
 // compared with this, so the two must share no helper or constant.
 
+import ./problem { Problem }
+
 pub const alphabet = "#%3479=?@ABCDEFGHJKLMNPQRSTVWXYZ"
 
 // Bits past the end of a save count as zeros.
@@ -19,4 +21,39 @@ pub fn encode(save: [u8]) -> Text {
   var code = ""
   for index in 0..(8 * save.size).ceil_div(5) { code.push(alphabet[symbol_at(save, index)]) }
   code
+}
+
+fn symbol_or_zero(symbols: [u8], at: Int) -> Int {
+  if at < symbols.size { symbols[at] } else { 0 }
+}
+
+// The eight bits that start at bit `8 * index` of the symbols.
+fn byte_at(symbols: [u8], index: Size) -> u8 {
+  bit = 8 * index
+  window = symbol_or_zero(symbols, bit / 5) * 1024
+    + symbol_or_zero(symbols, bit / 5 + 1) * 32
+    + symbol_or_zero(symbols, bit / 5 + 2)
+
+  u8((window >> (7 - bit % 5)) % 256)
+}
+
+pub fn decode(code: Str) -> List<u8> fails Problem {
+  var symbols = List<u8>(), last_position = 0
+  for position, byte in code.bytes {
+    if byte is ' ' | '\t' | '\r' | '\n' { continue }
+    symbol = alphabet.bytes.find(byte) else {
+      (character, _) = code.bytes.decode_char(position) else panic("only ASCII came before it")
+      fail :stray_character(position, character)
+    }
+
+    symbols.push(u8(symbol))
+    last_position = position
+  }
+
+  size = 5 * symbols.size / 8
+  if (8 * size).ceil_div(5) != symbols.size { fail :wrong_length(symbols.size) }
+
+  // The bits after the last whole byte are the zeros that filled up the last symbol.
+  if byte_at(symbols, size) != 0 { fail :wrong_ending(last_position) }
+  List.filled_by(size, index => byte_at(symbols, index))
 }

@@ -34,3 +34,19 @@ test "no two characters of the alphabet look alike" {
   lookalikes = each("0OoQ", "0OoD", "1Il|!", "2Z", "5S$", "6Gb", "8B&", "9gq", "UV", "+T", "*X")
   expect lookalikes.bytes.count(character => alphabet.has(character)) <= 1
 }
+
+test "decoding undoes encoding" (save: List<u8>) { expect decode(encode(save)) == save }
+
+test "spacing is skipped, but counts toward a position" {
+  expect decode(" %347\t9=\r\n?@ ") == [0x08, 0x86, 0x42, 0x98, 0xe8]
+  expect decode("%347 9O?@") fails :stray_character(6, 'O')
+  expect decode("Z Z ") fails :wrong_ending(2)
+}
+
+test "what no encoder writes is refused" {
+  expect decode("Zé0") fails :stray_character(1, 'é')
+  expect decode("#") fails :wrong_length(1)
+  expect decode("###") fails :wrong_length(3)
+  expect decode("### ###") fails :wrong_length(6)
+  expect decode("#%") fails :wrong_ending(1)
+}

@@ -1,0 +1,25 @@
+// Why a code couldn't be read. A position counts the characters before the one that it names,
+// spacing included. Those are all ASCII, so it's also an offset in bytes.
+pub type Problem =
+  | stray_character(position: Size, character: Char)  // The first that isn't in the alphabet.
+  | wrong_length(symbols: Size)  // No save has a code of this many symbols.
+  | wrong_ending(position: Size)  // No code of this length ends with this symbol.
+
+// The messages are for players, who count from 1.
+pub Problem is Shown {
+  fn text(self) -> Text {
+    match self {
+      :stray_character(position, character) =>
+        "character {position + 1}, {describe(character)}, doesn't belong in a code"
+      :wrong_length(symbols) =>
+        "no code has {symbols.with_noun("symbol", "symbols")}, so one is missing or extra"
+      :wrong_ending(position) =>
+        "this code can't end with character {position + 1}, so it's mistyped or cut short"
+    }
+  }
+}
+
+// A pasted character may be invisible, or look just like a symbol, so its number is shown instead.
+fn describe(character: Char) -> Text {
+  if character is '!'..='~' { "'{character}'" } else { "U+{Int(character).hex(4).upper_ascii()}" }
+}

@@ -1,0 +1,10 @@
+fn message(problem: Problem) -> Text { "{problem}" }
+
+test message {
+  :stray_character(0, 'O')       => "character 1, 'O', doesn't belong in a code"
+  :stray_character(4, '\u{1b}')  => "character 5, U+001B, doesn't belong in a code"
+  :stray_character(4, '\u{410}') => "character 5, U+0410, doesn't belong in a code"
+  :wrong_length(1)               => "no code has 1 symbol, so one is missing or extra"
+  :wrong_length(11)              => "no code has 11 symbols, so one is missing or extra"
+  :wrong_ending(9)               => "this code can't end with character 10, so it's mistyped or cut short"
+}
