@@ -6,7 +6,7 @@ import ./problem { Problem }
 pub const alphabet = "#%3479=?@ABCDEFGHJKLMNPQRSTVWXYZ"
 
 // Bits past the end of a save count as zeros.
-fn byte_or_zero(save: [u8], at: Int) -> Int {
+fn byte_or_zero(save: [u8], at: Size) -> Int {
   if at < save.size { save[at] } else { 0 }
 }
 
@@ -23,7 +23,7 @@ pub fn encode(save: [u8]) -> Text {
   code
 }
 
-fn symbol_or_zero(symbols: [u8], at: Int) -> Int {
+fn symbol_or_zero(symbols: [u8], at: Size) -> Int {
   if at < symbols.size { symbols[at] } else { 0 }
 }
 

@@ -1,0 +1,36 @@
+// The alphabet, and the step between one five-bit symbol and its character. That step has no
+// branches, so a loop that takes it for each lane of a block becomes vector instructions.
+
+// Left out are 0 O, 1 I, 2 (like Z), 5 (like S), 6 (like G), 8 (like B) and U (like V).
+pub const characters = "#%3479=?@ABCDEFGHJKLMNPQRSTVWXYZ"
+
+pub type Symbol = u8 where it < 32
+
+// The alphabet is ten ranges of ASCII. A gap is the characters that are skipped between two of
+// them.
+data Gap { after_symbol: i8, after_character: i8, size: u8 }
+
+const gaps = [
+  Gap { after_symbol: 0, after_character: '#', size: 1 },
+  Gap { after_symbol: 1, after_character: '%', size: 13 },
+  Gap { after_symbol: 3, after_character: '4', size: 2 },
+  Gap { after_symbol: 4, after_character: '7', size: 1 },
+  Gap { after_symbol: 5, after_character: '9', size: 3 },
+  Gap { after_symbol: 6, after_character: '=', size: 1 },
+  Gap { after_symbol: 16, after_character: 'H', size: 1 },
+  Gap { after_symbol: 21, after_character: 'N', size: 1 },
+  Gap { after_symbol: 26, after_character: 'T', size: 1 },
+]
+
+// Adds each gap that the symbol lies beyond. AVX2's only ordering of bytes is a signed `>`, so any
+// other comparison here would take more instructions.
+pub inline fn character_of(symbol: Symbol) -> Ascii {
+  claim result == characters[symbol]
+
+  var character = symbol +% '#'
+  for gap in gaps {
+    character +%= if i8.wrap(symbol) > gap.after_symbol { gap.size } else { 0 }
+  }
+
+  character
+}
