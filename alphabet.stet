@@ -34,3 +34,32 @@ pub inline fn character_of(symbol: Symbol) -> Ascii {
 
   character
 }
+
+// Undoes `character_of`. The result means nothing unless the character is in the alphabet.
+pub inline fn symbol_of(character: u8) -> u8 {
+  claim if has(character) { result < 32 and characters[result] == character }
+
+  var symbol = character -% '#'
+  for gap in gaps {
+    symbol -%= if i8.wrap(character) > gap.after_character { gap.size } else { 0 }
+  }
+
+  symbol
+}
+
+// Think of ASCII as eight rows of sixteen columns. Each column has a bit for each row, which is set
+// if that character is in the alphabet. A table of sixteen bytes is read by one shuffle.
+const rows_by_column = tabulate_rows()
+const row_bits: [u8; 16] = [1, 2, 4, 8, 16, 32, 64, 128, 0, 0, 0, 0, 0, 0, 0, 0]
+
+fn tabulate_rows() -> [u8; 16] {
+  var rows = [u8(0); 16]
+  for character in characters.bytes { rows[character & 15] |= row_bits[character >> 4] }
+  rows
+}
+
+pub inline fn has(character: u8) -> Bool {
+  claim result == characters.bytes.has(character)
+
+  (rows_by_column[character & 15] & row_bits[character >> 4]) != 0
+}

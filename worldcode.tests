@@ -25,3 +25,44 @@ test "each bit of a whole and a partial block lands where the plain encoder puts
     expect encode(save) == plain.encode(save)
   }
 }
+
+test "decoding gives back the save" (save: List<u8>) { expect decode(encode(save)) == save }
+
+test "decoding gives back a save of each length up to ten blocks" (seed: u32) {
+  var rng = random.new(seed)
+  for size in 0..=200 {
+    for save in [rng.bytes(size), List.filled(size, u8(0)), List.filled(size, u8(0xff))] {
+      expect decode(encode(save)) == save
+    }
+  }
+}
+
+test "a stray character is reported wherever it is, in a whole block or a partial one" {
+  stray = each('O', '0', 'I', '1', 'a', '-', '\u{0}', '\u{7f}', 'é', '\u{410}', '🌍')
+  code = encode(random.new(1).bytes(55))
+  for at in 0..code.size {
+    expect decode("{code[..at]}{stray}{code[at + 1..]}") fails :stray_character(at, stray)
+  }
+}
+
+test "the first stray character is reported before any other problem" {
+  expect decode("AO0") fails :stray_character(1, 'O')
+  expect decode("{alphabet}1{alphabet}0") fails :stray_character(32, '1')
+}
+
+test "a code of a length that no save has is refused" {
+  size = each(1, 3, 6, 9, 30, 33, 35, 38, 158)
+  expect decode("#".repeat(size)) fails :wrong_length(size)
+}
+
+test "of all the last symbols, only those that an encoder writes are accepted" {
+  (size, spare_bits) = each((2, 2), (4, 4), (5, 1), (7, 3), (31, 3), (32, 0), (34, 2), (164, 4))
+  for symbol in 0..32 {
+    code = "Z".repeat(size - 1) + alphabet[symbol..symbol + 1]
+    if symbol % (1 << spare_bits) == 0 {
+      expect encode(decode(code)) == code
+    } else {
+      expect decode(code) fails :wrong_ending(size - 1)
+    }
+  }
+}

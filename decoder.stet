@@ -1,0 +1,86 @@
+// Reads a code a block at a time: one vector of thirty-two characters in, and twenty bytes out.
+// Each loop over a local array here is meant to be one or a few vector instructions.
+
+import ./alphabet
+import ./problem { Problem }
+
+// Regroups thirty-two symbols into twenty bytes. The last twelve lanes of the result are junk.
+inline fn regroup(symbols: [u8; 32]) -> [u8; 32] {
+  // Neighbors are joined three times over, into 10 bits, then 20 and then 40.
+  var pairs = [i16(0); 16]
+  for k in 0..16 {
+    pairs[k] = i16(symbols[2 * k]) * 32 + i16(symbols[2 * k + 1])
+  }
+
+  var fours = [i32(0); 8]
+  for k in 0..8 { fours[k] = i32(pairs[2 * k]) * 1024 + i32(pairs[2 * k + 1]) }
+  var eights = [u64(0); 4]
+  for k in 0..4 {
+    eights[k] = (u64(u32.wrap(fours[2 * k])) << 20) | u64(u32.wrap(fours[2 * k + 1]))
+  }
+
+  // Each 64-bit lane now has five bytes of the save, with the first on top.
+  var spread = [u8(0); 32]
+  for k in 0..4 {
+    for j in 0..8 { spread[8 * k + j] = u8.wrap(eights[k] >> (8 * j)) }
+  }
+
+  var bytes = [u8(0); 32]
+  for k in 0..32 { bytes[k] = spread[(k / 5 * 8 + 4 - k % 5) % 32] }
+  bytes
+}
+
+// Returns a bit for each character of the block that isn't in the alphabet.
+inline fn decode_block(code: [u8], at: Size, edit save: [u8], to: Size) -> u32 {
+  require at + 32 <= code.size, to + 32 <= save.size
+
+  var characters = [u8(0); 32], symbols = [u8(0); 32]
+  for k in 0..32 { characters[k] = code[at + k] }
+  for k in 0..32 { symbols[k] = alphabet.symbol_of(characters[k]) }
+  bytes = regroup(symbols)
+  for k in 0..32 { save[to + k] = bytes[k] }
+
+  var strays: u32 = 0
+  for k in 0..32 {
+    strays |= if alphabet.has(characters[k]) { 0 } else { u32(1) << k }
+  }
+
+  strays
+}
+
+// Returns all the bits of the symbols and then at least a byte of zeros, or none if the code has
+// anything but symbols.
+simd fn pack(code: [u8]) -> List<u8>? {
+  blocks = code.size / 32
+
+  // Each block stores a whole vector, and the next one overwrites its junk.
+  var packed = List.filled(20 * blocks + 32, u8(0)), strays: u32 = 0
+  for block in 0..blocks {
+    strays |= decode_block(code, 32 * block, edit packed, 20 * block)
+  }
+
+  // The final partial block is filled up with the symbol for zero.
+  rest = code[32 * blocks..]
+  var padded = [u8(alphabet.character_of(0)); 32]
+  padded[..rest.size].copy_from(rest)
+  strays |= decode_block(padded, 0, edit packed, 20 * blocks)
+
+  if strays == 0 { packed } else { none }
+}
+
+fn first_stray(code: Str) -> Problem {
+  position = code.bytes.find_where(byte => not alphabet.has(byte)) else panic("a block had a stray")
+  (character, _) = code.bytes.decode_char(position) else panic("only ASCII came before it")
+  :stray_character(position, character)
+}
+
+pub fn decode(code: Str) -> List<u8> fails Problem {
+  var save = pack(code) else fail first_stray(code)
+
+  // An encoder only fills up its last symbol, with zeros. Anything else is a slip of the player's.
+  if 5 * code.size % 8 >= 5 { fail :wrong_length(code.size) }
+  size = 5 * code.size / 8
+  if save[size] != 0 { fail :wrong_ending(code.size - 1) }
+  save.truncate(size)
+  save
+}
