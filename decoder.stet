@@ -3,6 +3,7 @@
 
 import ./alphabet
 import ./problem { Problem }
+import ./spacing
 
 // Regroups thirty-two symbols into twenty bytes. The last twelve lanes of the result are junk.
 inline fn regroup(symbols: [u8; 32]) -> [u8; 32] {
@@ -69,18 +70,30 @@ simd fn pack(code: [u8]) -> List<u8>? {
 }
 
 fn first_stray(code: Str) -> Problem {
-  position = code.bytes.find_where(byte => not alphabet.has(byte)) else panic("a block had a stray")
+  position = code.bytes.find_where(byte => not alphabet.has(byte) and not spacing.has(byte))
+    else panic("a block had a stray character")
+
   (character, _) = code.bytes.decode_char(position) else panic("only ASCII came before it")
   :stray_character(position, character)
 }
 
-pub fn decode(code: Str) -> List<u8> fails Problem {
-  var save = pack(code) else fail first_stray(code)
+// Cuts the packed bits of a code's symbols down to the save. An encoder only fills up its last
+// symbol, with zeros, so anything else after the last whole byte is a slip of the player's.
+fn finish(take packed: List<u8>, symbols: Size, code: Str) -> List<u8> fails Problem {
+  if 5 * symbols % 8 >= 5 { fail :wrong_length(symbols) }
+  size = 5 * symbols / 8
+  if packed[size] != 0 {
+    fail :wrong_ending(code.bytes.find_last_where(alphabet.has) else panic("a symbol set a bit"))
+  }
 
-  // An encoder only fills up its last symbol, with zeros. Anything else is a slip of the player's.
-  if 5 * code.size % 8 >= 5 { fail :wrong_length(code.size) }
-  size = 5 * code.size / 8
-  if save[size] != 0 { fail :wrong_ending(code.size - 1) }
-  save.truncate(size)
-  save
+  packed.truncate(size)
+  packed
+}
+
+pub fn decode(code: Str) -> List<u8> fails Problem {
+  // A code with no spacing is read where it lies.
+  if pack(code) is some(packed) { return finish(packed, code.size, code) }
+
+  symbols = spacing.remove(code)
+  finish(pack(symbols) else fail first_stray(code), symbols.size, code)
 }

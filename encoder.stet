@@ -52,7 +52,7 @@ inline fn encode_block(save: [u8], at: Size, edit code: [Ascii], to: Size) {
   for k in 0..32 { code[to + k] = characters[k] }
 }
 
-pub simd fn encode(save: [u8]) -> Text {
+pub simd fn encode(save: [u8]) -> List<Ascii> {
   blocks = save.size / 20
   var code = List<Ascii>.filled(32 * save.size.ceil_div(20), 0)
   for block in 0..blocks { encode_block(save, 20 * block, edit code, 32 * block) }
@@ -67,5 +67,5 @@ pub simd fn encode(save: [u8]) -> Text {
     code.truncate((8 * save.size).ceil_div(5))
   }
 
-  Text.of(code)
+  code
 }

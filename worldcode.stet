@@ -7,6 +7,7 @@ import ./decoder
 import ./encoder
 import ./plain
 import ./problem
+import ./spacing
 
 pub type Problem = problem.Problem
 
@@ -17,8 +18,16 @@ pub const alphabet: Str = letters.characters
 pub fn encode(save: [u8]) -> Text {
   tested claim same as plain.encode
 
-  encoder.encode(save)
+  Text.of(encoder.encode(save))
 }
 
-// Returns the save that a code stands for, or fails with the first thing that's wrong with it.
-pub fn decode(code: Str) -> List<u8> fails Problem { decoder.decode(code) }
+// Returns the same code in groups of four characters, for a player to copy.
+pub fn encode_spaced(save: [u8]) -> Text { spacing.add(encoder.encode(save)) }
+
+// Returns the save that a code stands for. Spaces, tabs and line breaks are skipped anywhere.
+// Lower case is refused, since a "g" or a "q" may well be a badly written 9.
+pub fn decode(code: Str) -> List<u8> fails Problem {
+  tested claim same as plain.decode
+
+  decoder.decode(code)
+}

@@ -66,3 +66,63 @@ test "of all the last symbols, only those that an encoder writes are accepted" {
     }
   }
 }
+
+test "a spaced code has groups of four, with no space at either end" {
+  expect encode_spaced([]) == ""
+  expect encode_spaced([0xff]) == "ZW"
+  expect encode_spaced([0x08, 0x86, 0x42, 0x98, 0xe8]) == "%347 9=?@"
+  expect encode_spaced([0x08, 0x86, 0x42, 0x98, 0xe8, 0xff]) == "%347 9=?@ ZW"
+}
+
+test "a spaced code is the plain one with spaces, and gives back the save" (seed: u32) {
+  var rng = random.new(seed)
+  for size in 0..=45 {
+    save = rng.bytes(size)
+    groups = plain.encode(save).bytes.chunks(4).map(group => group.utf8_lossy())
+    expect encode_spaced(save) == groups.join(" ")
+    expect decode(encode_spaced(save)) == save
+  }
+}
+
+test "spacing anywhere in a code changes nothing" {
+  blank = each(" ", "\t", "\r\n", " ".repeat(40))
+  save = random.new(2).bytes(47)
+  code = encode(save)
+  for at in 0..=code.size { expect decode(code[..at] + blank + code[at..]) == save }
+  expect decode(blank) == []
+}
+
+test "a position counts the spacing that the player typed" {
+  expect decode("%347 9O?@") fails :stray_character(6, 'O')
+  expect decode("%347\r\n\u{a0}9=?@") fails :stray_character(6, '\u{a0}')
+  expect decode(" Z Z \n") fails :wrong_ending(3)
+  expect decode("### ###") fails :wrong_length(6)
+}
+
+type Slip = insert(u8, Char) | insert_space(u8) | change(u8, u8) | drop(u8)
+
+fn outcome(attempt: fn() -> List<u8> fails Problem) -> (List<u8>?, Problem?) {
+  save = attempt() catch problem { return (none, problem) }
+  (save, none)
+}
+
+test "a mistyped code gets the plain decoder's answer" (seed: u32, size: u8, slips: List<Slip>) {
+  var typed = encode(random.new(seed).bytes(size)).char_list()
+  for slip in slips {
+    match slip {
+      :insert(at, character) => typed.insert(at % (typed.size + 1), character)
+      :insert_space(at) => typed.insert(at % (typed.size + 1), ' ')
+      :change(at, to) => if not typed.is_empty() {
+        typed[at % typed.size] = Char(alphabet[to % 32])
+      }
+      :drop(at) => if not typed.is_empty() { typed.remove(at % typed.size) }
+    }
+
+    code = Text.from_chars(typed)
+    (save, problem) = outcome(() => decode(code))
+    expect (save, problem) == outcome(() => plain.decode(code))
+
+    // Whatever is accepted is the one code of that save.
+    if save is some(bytes) { expect encode(bytes) == code.words().list().join("") }
+  }
+}
