@@ -22,6 +22,11 @@ const gaps = [
   Gap { after_symbol: 26, after_character: 'T', size: 1 },
 ]
 
+// What a vector comparison gives. It's also -1, so a gap of one is added with no `&` at all.
+inline fn mask(is_set: Bool) -> u8 {
+  if is_set { 0xff } else { 0 }
+}
+
 // Adds each gap that the symbol lies beyond. AVX2's only ordering of bytes is a signed `>`, so any
 // other comparison here would take more instructions.
 pub inline fn character_of(symbol: Symbol) -> Ascii {
@@ -29,10 +34,10 @@ pub inline fn character_of(symbol: Symbol) -> Ascii {
 
   var character = symbol +% '#'
   for gap in gaps {
-    character +%= if i8.wrap(symbol) > gap.after_symbol { gap.size } else { 0 }
+    character -%= mask(i8.wrap(symbol) > gap.after_symbol) & (0 -% gap.size)
   }
 
-  character
+  character & 0x7f  // This changes nothing, but a guard in its place would stop vectorization.
 }
 
 // Undoes `character_of`. The result means nothing unless the character is in the alphabet.
@@ -41,7 +46,7 @@ pub inline fn symbol_of(character: u8) -> u8 {
 
   var symbol = character -% '#'
   for gap in gaps {
-    symbol -%= if i8.wrap(character) > gap.after_character { gap.size } else { 0 }
+    symbol +%= mask(i8.wrap(character) > gap.after_character) & (0 -% gap.size)
   }
 
   symbol

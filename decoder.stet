@@ -2,10 +2,11 @@
 // Each loop over a local array here is meant to be one or a few vector instructions.
 
 import ./alphabet
+import ./partial_block
 import ./problem { Problem }
 import ./spacing
 
-// Regroups thirty-two symbols into twenty bytes. The last twelve lanes of the result are junk.
+// Regroups thirty-two symbols into twenty bytes. The last twelve lanes of the result are zeros.
 inline fn regroup(symbols: [u8; 32]) -> [u8; 32] {
   // Neighbors are joined three times over, into 10 bits, then 20 and then 40.
   var pairs = [i16(0); 16]
@@ -27,7 +28,10 @@ inline fn regroup(symbols: [u8; 32]) -> [u8; 32] {
   }
 
   var bytes = [u8(0); 32]
-  for k in 0..32 { bytes[k] = spread[(k / 5 * 8 + 4 - k % 5) % 32] }
+  for k in 0..32 {
+    bytes[k] = if k < 20 { spread[k / 5 * 8 + 4 - k % 5] } else { 0 }
+  }
+
   bytes
 }
 
@@ -54,17 +58,17 @@ inline fn decode_block(code: [u8], at: Size, edit save: [u8], to: Size) -> u32 {
 simd fn pack(code: [u8]) -> List<u8>? {
   blocks = code.size / 32
 
-  // Each block stores a whole vector, and the next one overwrites its junk.
+  // Each block stores a whole vector, and the next one overwrites its zeros.
   var packed = List.filled(20 * blocks + 32, u8(0)), strays: u32 = 0
   for block in 0..blocks {
     strays |= decode_block(code, 32 * block, edit packed, 20 * block)
   }
 
   // The final partial block is filled up with the symbol for zero.
-  rest = code[32 * blocks..]
-  var padded = [u8(alphabet.character_of(0)); 32]
-  padded[..rest.size].copy_from(rest)
-  strays |= decode_block(padded, 0, edit packed, 20 * blocks)
+  if code.size % 32 != 0 {
+    last = partial_block.load(code, code.size % 32, alphabet.character_of(0))
+    strays |= decode_block(last, 0, edit packed, 20 * blocks)
+  }
 
   if strays == 0 { packed } else { none }
 }

@@ -2,6 +2,7 @@
 // Each loop over a local array here is meant to be one or a few vector instructions.
 
 import ./alphabet
+import ./partial_block
 
 // A pair of symbols is ten bits, so the four pairs in five bytes start 0, 2, 4 and 6 bits into a
 // byte. AVX2 can't shift 16-bit lanes by different amounts, but it can multiply them.
@@ -59,11 +60,8 @@ pub simd fn encode(save: [u8]) -> List<Ascii> {
 
   // A final partial block is filled up with zeros, and the symbols that hold only those are
   // dropped.
-  rest = save[20 * blocks..]
-  if not rest.is_empty() {
-    var padded = [u8(0); 20]
-    padded[..rest.size].copy_from(rest)
-    encode_block(padded, 0, edit code, 32 * blocks)
+  if save.size % 20 != 0 {
+    encode_block(partial_block.load(save, save.size % 20, 0), 0, edit code, 32 * blocks)
     code.truncate((8 * save.size).ceil_div(5))
   }
 

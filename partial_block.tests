@@ -1,0 +1,6 @@
+test "the block is the input's last bytes and then the fill" {
+  input = List.filled_by(each(0, 1, 31, 32, 33, 70), i => u8(i + 1))
+  for size in 0..=min(input.size, 31) {
+    expect load(input, size, '#').list() == input.last_items(size) + List.filled(32 - size, u8('#'))
+  }
+}
