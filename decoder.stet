@@ -59,18 +59,18 @@ simd fn pack(code: [u8]) -> List<u8>? {
   blocks = code.size / 32
 
   // Each block stores a whole vector, and the next one overwrites its zeros.
-  var packed = List.filled(20 * blocks + 32, u8(0)), strays: u32 = 0
+  var packed = List.filled(20 * blocks + 32, u8(0))
   for block in 0..blocks {
-    strays |= decode_block(code, 32 * block, edit packed, 20 * block)
+    if decode_block(code, 32 * block, edit packed, 20 * block) != 0 { return none }
   }
 
   // The final partial block is filled up with the symbol for zero.
   if code.size % 32 != 0 {
     last = partial_block.load(code, code.size % 32, alphabet.character_of(0))
-    strays |= decode_block(last, 0, edit packed, 20 * blocks)
+    if decode_block(last, 0, edit packed, 20 * blocks) != 0 { return none }
   }
 
-  if strays == 0 { packed } else { none }
+  packed
 }
 
 fn first_stray(code: Str) -> Problem {
