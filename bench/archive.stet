@@ -34,13 +34,26 @@ fn plain_encode(save: [u8]) -> Text {
   code
 }
 
-fn check(save: [u8], name: Int) {
+fn check(save: [u8], world: Size) {
   code = worldcode.encode(save)
-  if code != plain_encode(save) { panic("world {name} doesn't have the plain encoder's code") }
-  if worldcode.decode(code) != save { panic("world {name} didn't come back") }
+  if code != plain_encode(save) { panic("world {world} doesn't have the plain encoder's code") }
+  if worldcode.decode(code) != save { panic("world {world} didn't come back") }
   if worldcode.decode(worldcode.encode_spaced(save)) != save {
-    panic("world {name} didn't come back from its spaced code")
+    panic("world {world} didn't come back from its spaced code")
   }
+}
+
+const strays = ['O', '0', 'I', '1', 'U', '$', 'a', '[', '\u{0}', '\u{7f}', 'é', '\u{410}', '🌍']
+
+// Mistypes one character of the code. Which one, and as what, differs from world to world.
+fn check_typo(code: Str, world: Size) {
+  (at, stray) = (world % code.size, strays[world % strays.size])
+  _ = worldcode.decode("{code[..at]}{stray}{code[at + 1..]}") catch problem {
+    if problem == :stray_character(at, stray) { return }
+    panic("the typo in world {world} was misreported: {problem}")
+  }
+
+  panic("the typo in world {world} went unnoticed")
 }
 
 // The last byte of each answer is added up and printed, so that the work can't be optimized away.
@@ -60,13 +73,22 @@ fn main() {
 
   codes = saves.map(save => worldcode.encode(save))
   spaced = saves.map(save => worldcode.encode_spaced(save))
+  for world in 0..world_count {
+    check_typo(codes[world], world)
+    check_typo(spaced[world], world)
+  }
+
+  Console.print("a typo in each code was reported where it was made")
+
   time("plain encode", world => plain_encode(saves[world]).bytes.last())
   time("encode", world => worldcode.encode(saves[world]).bytes.last())
   time("encode_spaced", world => worldcode.encode_spaced(saves[world]).bytes.last())
   time("decode", world => worldcode.decode(codes[world]).last())
   time("decode, spaced", world => worldcode.decode(spaced[world]).last())
 
-  // A save has no limit on its length.
-  check(random.new(1).bytes(20_000_003), world_count)
-  Console.print("one world of 20 MB came back")
+  // Saves that are shorter than a vector take a path of their own, and none is too long.
+  var rng = random.new(1)
+  for size in 0..80 { check(rng.bytes(size), world_count + size) }
+  check(rng.bytes(20_000_003), world_count + 80)
+  Console.print("worlds of 0 to 79 bytes, and one of 20 MB, came back")
 }

@@ -10,4 +10,5 @@ stet build bench/archive.stet -o "$folder/archive"
 timeout 60 "$folder/archive" > "$folder/report"
 cat "$folder/report"
 grep -q '^1,000,000 worlds, .* all came back$' "$folder/report"
-grep -q '^one world of 20 MB came back$' "$folder/report"
+grep -q '^a typo in each code was reported where it was made$' "$folder/report"
+grep -q '^worlds of 0 to 79 bytes, and one of 20 MB, came back$' "$folder/report"
