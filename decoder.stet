@@ -56,6 +56,8 @@ inline fn decode_block(code: [u8], at: Size, edit save: [u8], to: Size) -> u32 {
 // Returns all the bits of the symbols and then at least a byte of zeros, or none if the code has
 // anything but symbols.
 simd fn pack(code: [u8]) -> List<u8>? {
+  claim if result is some(packed) { packed.size > 5 * code.size / 8 }
+
   blocks = code.size / 32
 
   // Each block stores a whole vector, and the next one overwrites its zeros.
@@ -84,6 +86,8 @@ fn first_stray(code: Str) -> Problem {
 // Cuts the packed bits of a code's symbols down to the save. An encoder only fills up its last
 // symbol, with zeros, so anything else after the last whole byte is a slip of the player's.
 fn finish(take packed: List<u8>, symbols: Size, code: Str) -> List<u8> fails Problem {
+  require packed.size > 5 * symbols / 8
+
   if 5 * symbols % 8 >= 5 { fail :wrong_length(symbols) }
   size = 5 * symbols / 8
   if packed[size] != 0 {

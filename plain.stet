@@ -29,6 +29,8 @@ fn symbol_or_zero(symbols: [u8], at: Size) -> Int {
 
 // The eight bits that start at bit `8 * index` of the symbols.
 fn byte_at(symbols: [u8], index: Size) -> u8 {
+  require index <= symbols.size
+
   bit = 8 * index
   window = symbol_or_zero(symbols, bit / 5) * 1024
     + symbol_or_zero(symbols, bit / 5 + 1) * 32

@@ -2,6 +2,9 @@
 
 pub module
 
+// A code comes from a player, so no index or sum may depend on its being well formed.
+must only panic explicitly
+
 import ./alphabet as letters
 import ./decoder
 import ./encoder
