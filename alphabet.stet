@@ -6,50 +6,39 @@ pub const characters = "#%3479=?@ABCDEFGHJKLMNPQRSTVWXYZ"
 
 pub type Symbol = u8 where it < 32
 
-// The alphabet is ten ranges of ASCII. A gap is the characters that are skipped between two of
-// them.
-data Gap { after_symbol: i8, after_character: i8, size: u8 }
-
-const gaps = [
-  Gap { after_symbol: 0, after_character: '#', size: 1 },
-  Gap { after_symbol: 1, after_character: '%', size: 13 },
-  Gap { after_symbol: 3, after_character: '4', size: 2 },
-  Gap { after_symbol: 4, after_character: '7', size: 1 },
-  Gap { after_symbol: 5, after_character: '9', size: 3 },
-  Gap { after_symbol: 6, after_character: '=', size: 1 },
-  Gap { after_symbol: 16, after_character: 'H', size: 1 },
-  Gap { after_symbol: 21, after_character: 'N', size: 1 },
-  Gap { after_symbol: 26, after_character: 'T', size: 1 },
-]
-
-// What a vector comparison gives. It's also -1, so a gap of one is added with no `&` at all.
-inline fn mask(is_set: Bool) -> u8 {
-  if is_set { 0xff } else { 0 }
+// What a vector comparison gives. Adding or subtracting it is a step of one with no `&` at all.
+inline fn minus_one_if(is_true: Bool) -> i8 {
+  if is_true { -1 } else { 0 }
 }
 
-// Adds each gap that the symbol lies beyond. AVX2's only ordering of bytes is a signed `>`, so any
-// other comparison here would take more instructions.
+// The alphabet's first eight characters are about two apart in ASCII. The rest are one apart, but
+// for the gaps where I, O and U would be. The comparisons are a signed `>` because that's AVX2's
+// only ordering of bytes, and any other would take more instructions.
 pub inline fn character_of(symbol: Symbol) -> Ascii {
-  claim result == characters[symbol]
+  tested claim result == characters[symbol]
 
-  var character = symbol +% '#'
-  for gap in gaps {
-    character -%= mask(i8.wrap(symbol) > gap.after_symbol) & (0 -% gap.size)
-  }
-
-  character & 0x7f  // This changes nothing, but a guard in its place would stop vectorization.
+  signed = i8(symbol)
+  var character = signed + min(signed, 7) + '#'
+  character += if signed > 1 { 12 } else { 0 }
+  character += minus_one_if(signed == 3)
+  character += if signed > 5 { 2 } else { 0 }
+  for last_before_gap in [i8(16), 21, 26] { character -= minus_one_if(signed > last_before_gap) }
+  Ascii(character)
 }
 
 // Undoes `character_of`. The result means nothing unless the character is in the alphabet.
 pub inline fn symbol_of(character: u8) -> u8 {
-  claim if has(character) { result < 32 and characters[result] == character }
+  tested claim if has(character) { result < 32 and characters[result] == character }
 
-  var symbol = character -% '#'
-  for gap in gaps {
-    symbol +%= mask(i8.wrap(character) > gap.after_character) & (0 -% gap.size)
-  }
+  // From '?' to the first gap, a character is 56 more than its symbol. An average closes up the
+  // earlier characters, and lines them up just below '?'.
+  signed = i8.wrap(character)
+  var early = u8((u16(character) + 65 + 1) >> 1)
+  early +%= if signed > '%' { 0 } else { 6 }
 
-  symbol
+  var symbol = i8.wrap(max(character, min(early, '?' - 1))) -% 56
+  for last_before_gap in [i8('H'), 'N', 'T'] { symbol +%= minus_one_if(signed > last_before_gap) }
+  u8.wrap(symbol)
 }
 
 // Think of ASCII as eight rows of sixteen columns. Each column has a bit for each row, which is set
