@@ -1,69 +1,103 @@
-// Writes a code a block at a time: twenty bytes in, and one vector of thirty-two characters out.
-// Each loop over a local array here is meant to be one or a few vector instructions.
+// Writes a code a block at a time: forty bytes in, and sixty-four characters out. Each loop over a
+// local array here is meant to be one or two instructions of AVX-512, or twice as many of AVX2.
 
-import ./alphabet
+import cpu/simd512
+import ./alphabet { Symbol }
 import ./partial_block
+import ./spacing
 
 // A pair of symbols is ten bits, so the four pairs in five bytes start 0, 2, 4 and 6 bits into a
 // byte. AVX2 can't shift 16-bit lanes by different amounts, but it can multiply them.
-const pair_shifts: [u16; 16] = [1, 4, 16, 64, 1, 4, 16, 64, 1, 4, 16, 64, 1, 4, 16, 64]
+const pair_shifts: [u16; 4] = [1, 4, 16, 64]
 
-// Regroups the twenty bytes at `at` into thirty-two symbols.
-inline fn regroup(save: [u8], at: Size) -> [u8; 32] {
-  require at + 20 <= save.size
+// A symbol in each byte. The type says so because a mask or a guard would cost an instruction.
+type TwoSymbols = u16 where it % 256 < 32 and it / 256 < 32
 
-  // Two loads that overlap give each half of the vector its ten bytes, and read none past the
-  // block.
-  var bytes = [u8(0); 32]
-  for k in 0..16 { bytes[k] = save[at + k] }
-  for k in 0..16 { bytes[16 + k] = save[at + 4 + k] }
+// Regroups a block into symbols. It comes as its first thirty-two bytes and its last sixteen, which
+// overlap so that neither load reads past it.
+inline fn regroup(front: [u8; 32], back: [u8; 16]) -> [Symbol; 64] {
+  var bytes = [u8(0); 64]
+  for k in 0..32 { bytes[k] = front[k] }
+  for k in 0..16 { bytes[32 + k] = back[k] }
 
   // Each 16-bit lane gets the two bytes that its pair of symbols lies in, with the first on top.
-  var shuffled = [u8(0); 32]
-  for k in 0..32 {
-    shuffled[k] = bytes[k / 16 * 12 + k / 8 * 5 + k % 8 / 2 + 1 - k % 2]
+  var shuffled = [u8(0); 64]
+  for k in 0..64 {
+    shuffled[k] = bytes[k / 48 * 8 + k / 8 * 5 + k % 8 / 2 + 1 - k % 2]
   }
 
-  var pairs = [u16(0); 16]
-  for k in 0..16 {
+  var pairs = [u16(0); 32]
+  for k in 0..32 {
     pairs[k] = u16(shuffled[2 * k]) | (u16(shuffled[2 * k + 1]) << 8)
   }
 
   // The pair moves to the top of its lane, and from there each symbol moves to a byte of its own.
-  for k in 0..16 {
-    pair = pairs[k] *% pair_shifts[k]
-    pairs[k] = (pair >> 11) | ((pair <<% 2) & 0x1f00)
+  var parted = [TwoSymbols(0); 32]
+  for k in 0..32 {
+    pair = pairs[k] *% pair_shifts[k % 4]
+    parted[k] = (pair >> 11) | ((pair <<% 2) & 0x1f00)
   }
 
-  var symbols = [u8(0); 32]
-  for k in 0..16 {
-    symbols[2 * k] = u8.wrap(pairs[k])
-    symbols[2 * k + 1] = u8.wrap(pairs[k] >> 8)
+  var symbols = [Symbol(0); 64]
+  for k in 0..32 {
+    symbols[2 * k] = u8.wrap(parted[k])
+    symbols[2 * k + 1] = u8.wrap(parted[k] >> 8)
   }
 
   symbols
 }
 
-inline fn encode_block(save: [u8], at: Size, edit code: [Ascii], to: Size) {
-  require at + 20 <= save.size, to + 32 <= code.size
+// The block may end up to four bytes past the save, and those count as zeros.
+inline fn encode_block(save: [u8], at: Size, is_last: Bool) -> [Ascii; 64] {
+  require if is_last { at + 36 <= save.size <= at + 40 } else { at + 40 <= save.size }
 
-  symbols = regroup(save, at)
-  var characters = [Ascii(0); 32]
-  for k in 0..32 { characters[k] = alphabet.character_of(symbols[k] & 31) }
-  for k in 0..32 { code[to + k] = characters[k] }
-}
-
-pub simd fn encode(save: [u8]) -> List<Ascii> {
-  blocks = save.size / 20
-  var code = List<Ascii>.filled(32 * save.size.ceil_div(20), 0)
-  for block in 0..blocks { encode_block(save, 20 * block, edit code, 32 * block) }
-
-  // A final partial block is filled up with zeros, and the symbols that hold only those are
-  // dropped.
-  if save.size % 20 != 0 {
-    encode_block(partial_block.load(save, save.size % 20, 0), 0, edit code, 32 * blocks)
-    code.truncate((8 * save.size).ceil_div(5))
+  var front = [u8(0); 32], back = [u8(0); 16]
+  for k in 0..32 { front[k] = save[at + k] }
+  if is_last {
+    back = partial_block.load_end(save, at + 24)
+  } else {
+    for k in 0..16 { back[k] = save[at + 24 + k] }
   }
 
+  symbols = regroup(front, back)
+  var characters = [Ascii(0); 64]
+  for k in 0..64 { characters[k] = alphabet.character_of(symbols[k]) }
+  characters
+}
+
+inline fn write(save: [u8], is_spaced: Bool) -> List<Ascii> {
+  simd512.enable()
+  symbols = (8 * save.size).ceil_div(5)
+  size = if is_spaced { spacing.spaced_size(symbols) } else { symbols }
+
+  if save.size < 40 {
+    var padded = [u8(0); 40]
+    padded[..save.size].copy_from(save)
+    characters = encode_block(padded, 0, false)
+    return if is_spaced {
+      spacing.add(characters)[..size].list()
+    } else {
+      characters[..size].list()
+    }
+  }
+
+  // A unit is five bytes, which is the least that makes whole symbols. A block is eight units.
+  last_unit = save.size.ceil_div(5) - 8
+  unit_size = if is_spaced { 10 } else { 8 }
+  var code = List<Ascii>()
+  code.reserve_exact(unit_size * (last_unit + 8))
+  for unit in 0..last_unit by 8 {
+    characters = encode_block(save, 5 * unit, false)
+    if is_spaced { code.extend(spacing.add(characters)) } else { code.extend(characters) }
+  }
+
+  // The last block ends with the save's last unit, so it usually overlaps the one before.
+  code.truncate(unit_size * last_unit)
+  characters = encode_block(save, 5 * last_unit, true)
+  if is_spaced { code.extend(spacing.add(characters)) } else { code.extend(characters) }
+  code.truncate(size)
   code
 }
+
+pub simd fn encode(save: [u8]) -> List<Ascii> { write(save, false) }
+pub simd fn encode_spaced(save: [u8]) -> List<Ascii> { write(save, true) }

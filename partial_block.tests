@@ -4,3 +4,11 @@ test "the block is the input's last bytes and then the fill" {
     expect load(input, size, '#').list() == input.last_items(size) + List.filled(32 - size, u8('#'))
   }
 }
+
+test "the end is the input's last bytes and then zeros" {
+  input = List.filled_by(each(16, 17, 70), i => u8(i + 1))
+  for size in 0..=16 {
+    expect load_end(input, input.size - size).list()
+      == input.last_items(size) + List.filled(16 - size, u8(0))
+  }
+}

@@ -2,21 +2,24 @@
 
 import ./partial_block
 
-const group_size = 4
+// The size of a code that has a space between each group of four symbols and the next.
+pub inline fn spaced_size(symbols: Size) -> Int { symbols + max(symbols - 1, 0) / 4 }
 
-// Puts a space between each group of four characters and the next.
-pub fn add(code: [Ascii]) -> Text {
-  if code.is_empty() { return "" }
-
-  spaces = (code.size - 1) / group_size
-  var spaced = List<Ascii>.filled(code.size + spaces, ' ')
-  for group in 0..spaces {
-    (from, to) = (group * group_size, group * (group_size + 1))
-    spaced[to..to + group_size].copy_from(code[from..from + group_size])
+// Puts a space after each group of four characters.
+pub inline fn add(characters: [Ascii; 64]) -> [Ascii; 80] {
+  var front = [Ascii(0); 64], back = [Ascii(0); 16]
+  for k in 0..64 {
+    front[k] = if k % 5 == 4 { ' ' } else { characters[k - k / 5] }
   }
 
-  spaced[spaces * (group_size + 1)..].copy_from(code[spaces * group_size..])
-  Text.of(spaced)
+  for k in 0..16 {
+    back[k] = if k % 5 == 0 { ' ' } else { characters[51 + k - k / 5] }
+  }
+
+  var spaced = [Ascii(0); 80]
+  for k in 0..64 { spaced[k] = front[k] }
+  for k in 0..16 { spaced[64 + k] = back[k] }
+  spaced
 }
 
 pub inline fn has(character: u8) -> Bool {

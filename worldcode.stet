@@ -10,7 +10,6 @@ import ./decoder
 import ./encoder
 import ./plain
 import ./problem
-import ./spacing
 
 pub type Problem = problem.Problem
 
@@ -25,7 +24,7 @@ pub fn encode(save: [u8]) -> Text {
 }
 
 // Returns the same code in groups of four characters, for a player to copy.
-pub fn encode_spaced(save: [u8]) -> Text { spacing.add(encoder.encode(save)) }
+pub fn encode_spaced(save: [u8]) -> Text { Text.of(encoder.encode_spaced(save)) }
 
 // Returns the save that a code stands for. Spaces, tabs and line breaks are skipped anywhere.
 // Lower case is refused, since a "g" or a "q" may well be a badly written 9.

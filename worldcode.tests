@@ -5,12 +5,12 @@ test "a known save has a known code" {
   expect encode([]) == ""
   expect encode([0x08, 0x86, 0x42, 0x98, 0xe8]) == "%3479=?@"
 
-  // One whole block, whose symbols count from 0 to 31.
+  // Its symbols count from 0 to 31.
   counting = codec.from_hex("00443214c74254b635cf84653a56d7c675be77df") else panic("not hex")
   expect encode(counting) == alphabet
 }
 
-test "a save of each length up to ten blocks gets the plain encoder's code" (seed: u32) {
+test "a save of each length up to five blocks gets the plain encoder's code" (seed: u32) {
   var rng = random.new(seed)
   for size in 0..=200 {
     save = rng.bytes(size)
@@ -19,8 +19,9 @@ test "a save of each length up to ten blocks gets the plain encoder's code" (see
 }
 
 test "each bit of a whole and a partial block lands where the plain encoder puts it" {
-  for bit in 0..8 * 39 {
-    var save = List.filled(39, u8(0))
+  size = each(39, 79)
+  for bit in 0..8 * size {
+    var save = List.filled(size, u8(0))
     save[bit / 8] = u8(1) << (bit % 8)
     expect encode(save) == plain.encode(save)
   }
@@ -28,7 +29,7 @@ test "each bit of a whole and a partial block lands where the plain encoder puts
 
 test "decoding gives back the save" (save: List<u8>) { expect decode(encode(save)) == save }
 
-test "decoding gives back a save of each length up to ten blocks" (seed: u32) {
+test "decoding gives back a save of each length up to five blocks" (seed: u32) {
   var rng = random.new(seed)
   for size in 0..=200 {
     for save in [rng.bytes(size), List.filled(size, u8(0)), List.filled(size, u8(0xff))] {
@@ -76,7 +77,7 @@ test "a spaced code has groups of four, with no space at either end" {
 
 test "a spaced code is the plain one with spaces, and gives back the save" (seed: u32) {
   var rng = random.new(seed)
-  for size in 0..=45 {
+  for size in 0..=130 {
     save = rng.bytes(size)
     groups = plain.encode(save).bytes.chunks(4).map(group => group.utf8_lossy())
     expect encode_spaced(save) == groups.join(" ")

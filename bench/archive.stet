@@ -34,11 +34,24 @@ fn plain_encode(save: [u8]) -> Text {
   code
 }
 
+fn in_groups(code: Str) -> Text {
+  var spaced = ""
+  for at in 0..code.size by 4 {
+    if at > 0 { spaced.push(' ') }
+    spaced.add(code[at..min(at + 4, code.size)])
+  }
+
+  spaced
+}
+
 fn check(save: [u8], world: Size) {
   code = worldcode.encode(save)
   if code != plain_encode(save) { panic("world {world} doesn't have the plain encoder's code") }
   if worldcode.decode(code) != save { panic("world {world} didn't come back") }
-  if worldcode.decode(worldcode.encode_spaced(save)) != save {
+
+  spaced = worldcode.encode_spaced(save)
+  if spaced != in_groups(code) { panic("world {world} has the wrong spaced code") }
+  if worldcode.decode(spaced) != save {
     panic("world {world} didn't come back from its spaced code")
   }
 }

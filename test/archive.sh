@@ -6,9 +6,12 @@ set -e
 folder=$(mktemp -d)
 trap 'rm -r "$folder"' EXIT
 
-stet build bench/archive.stet -o "$folder/archive"
-timeout 60 "$folder/archive" > "$folder/report"
-cat "$folder/report"
-grep -q '^1,000,000 worlds, .* all came back$' "$folder/report"
-grep -q '^a typo in each code was reported where it was made$' "$folder/report"
-grep -q '^worlds of 0 to 79 bytes, and one of 20 MB, came back$' "$folder/report"
+# On a processor with AVX-512, only the second build runs the AVX2 code that most players have.
+for option in "" --no-avx512; do
+  stet build bench/archive.stet $option -o "$folder/archive"
+  timeout 60 "$folder/archive" > "$folder/report"
+  cat "$folder/report"
+  grep -q '^1,000,000 worlds, .* all came back$' "$folder/report"
+  grep -q '^a typo in each code was reported where it was made$' "$folder/report"
+  grep -q '^worlds of 0 to 79 bytes, and one of 20 MB, came back$' "$folder/report"
+done
