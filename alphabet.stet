@@ -1,6 +1,8 @@
 // The alphabet, and the step between one five-bit symbol and its character. That step has no
 // branches, so a loop that takes it for each lane of a block becomes vector instructions.
 
+import arrays
+
 // Left out are 0 O, 1 I, 2 (like Z), 5 (like S), 6 (like G), 8 (like B) and U (like V).
 pub const characters = "#%3479=?@ABCDEFGHJKLMNPQRSTVWXYZ"
 
@@ -33,27 +35,26 @@ pub inline fn symbol_of(character: u8) -> u8 {
   // From '?' to the first gap, a character is 56 more than its symbol. An average closes up the
   // earlier characters, and lines them up just below '?'.
   signed = i8.wrap(character)
-  var early = u8((u16(character) + 65 + 1) >> 1)
+  var early = i8.wrap((u16(character) + 65 + 1) >> 1)
   early +%= if signed > '%' { 0 } else { 6 }
 
-  var symbol = i8.wrap(max(character, min(early, '?' - 1))) -% 56
+  var symbol = max(signed, min(early, '?' - 1)) -% 56
   for last_before_gap in [i8('H'), 'N', 'T'] { symbol +%= minus_one_if(signed > last_before_gap) }
   u8.wrap(symbol)
 }
 
-// Think of ASCII as eight rows of sixteen columns. Each column has a bit for each row, which is set
-// if that character is in the alphabet. A table of sixteen bytes is read by one shuffle.
-const rows_by_column = tabulate_rows()
-const row_bits: [u8; 16] = [1, 2, 4, 8, 16, 32, 64, 128, 0, 0, 0, 0, 0, 0, 0, 0]
+// The alphabet as an array, which is read by shuffles.
+const characters_row: [u8; 32] = arrays.filled_by(k => characters[k])
 
-fn tabulate_rows() -> [u8; 16] {
-  var rows = [u8(0); 16]
-  for character in characters.bytes { rows[character & 15] |= row_bits[character >> 4] }
-  rows
+// Returns zero just when the character is in the alphabet, so a whole code is checked by `|`.
+pub inline fn fault_in(character: u8) -> u8 {
+  tested claim (result == 0) == characters.bytes.has(character)
+
+  character ^ characters_row[symbol_of(character) & 31]
 }
 
 pub inline fn has(character: u8) -> Bool {
-  claim result == characters.bytes.has(character)
+  tested claim result == characters.bytes.has(character)
 
-  (rows_by_column[character & 15] & row_bits[character >> 4]) != 0
+  fault_in(character) == 0
 }

@@ -1,107 +1,127 @@
-// Reads a code a block at a time: one vector of thirty-two characters in, and twenty bytes out.
-// Each loop over a local array here is meant to be one or a few vector instructions.
+// Reads a code a block at a time: sixty-four characters in, and forty bytes out. Each loop over a
+// local array here is meant to be one or two instructions of AVX-512, or twice as many of AVX2.
 
+import arrays
+import masks
+import cpu/simd512
 import ./alphabet
 import ./partial_block
 import ./problem { Problem }
 import ./spacing
 
-// Regroups thirty-two symbols into twenty bytes. The last twelve lanes of the result are zeros.
-inline fn regroup(symbols: [u8; 32]) -> [u8; 32] {
-  // Neighbors are joined three times over, into 10 bits, then 20 and then 40.
-  var pairs = [i16(0); 16]
+const zero: u8 = alphabet.characters[0]
+
+// Neighboring symbols are joined into 10 bits, and those into 20, by multiplying and adding. The
+// first 20 bits of each unit are moved up by four, to lie in their bytes as they do in the save.
+const symbol_weights: [i8; 64] = arrays.filled_by(k => if k % 2 == 0 { 32 } else { 1 })
+const pair_weights: [i16; 4] = [1 << 14, 1 << 4, 1 << 10, 1]
+
+// Where a unit's five bytes end up in its 64-bit lane.
+const byte_places = [2, 1, 0, 5, 4]
+
+inline fn regroup(symbols: [u8; 64]) -> [u8; 40] {
+  pairs = simd512.mul_add_pairs_u8x64(symbols, symbol_weights)
+  var fours = [i32(0); 16]
   for k in 0..16 {
-    pairs[k] = i16(symbols[2 * k]) * 32 + i16(symbols[2 * k + 1])
+    fours[k] = i32(pairs[2 * k]) * i32(pair_weights[2 * k % 4])
+      + i32(pairs[2 * k + 1]) * i32(pair_weights[2 * k % 4 + 1])
   }
 
-  var fours = [i32(0); 8]
-  for k in 0..8 { fours[k] = i32(pairs[2 * k]) * 1024 + i32(pairs[2 * k + 1]) }
-  var eights = [u64(0); 4]
-  for k in 0..4 {
-    eights[k] = (u64(u32.wrap(fours[2 * k])) << 20) | u64(u32.wrap(fours[2 * k + 1]))
-  }
+  // A unit's middle byte has four bits from each half, and those are brought together.
+  var spread = [u8(0); 64], units = [u64(0); 8]
+  for k in 0..16 { spread.store_le32(4 * k, u32.wrap(fours[k])) }
+  for k in 0..8 { units[k] = spread.load_le64(8 * k) }
+  for k in 0..8 { units[k] |= units[k] >> 48 }
+  for k in 0..8 { spread.store_le64(8 * k, units[k]) }
 
-  // Each 64-bit lane now has five bytes of the save, with the first on top.
-  var spread = [u8(0); 32]
-  for k in 0..4 {
-    for j in 0..8 { spread[8 * k + j] = u8.wrap(eights[k] >> (8 * j)) }
-  }
-
-  var bytes = [u8(0); 32]
-  for k in 0..32 {
-    bytes[k] = if k < 20 { spread[k / 5 * 8 + 4 - k % 5] } else { 0 }
-  }
-
+  var gathered = [u8(0); 64], bytes = [u8(0); 40]
+  for k in 0..64 { gathered[k] = spread[k / 5 % 8 * 8 + byte_places[k % 5]] }
+  for k in 0..40 { bytes[k] = gathered[k] }
   bytes
 }
 
-// Returns a bit for each character of the block that isn't in the alphabet.
-inline fn decode_block(code: [u8], at: Size, edit save: [u8], to: Size) -> u32 {
-  require at + 32 <= code.size, to + 32 <= save.size
-
-  var characters = [u8(0); 32], symbols = [u8(0); 32]
-  for k in 0..32 { characters[k] = code[at + k] }
-  for k in 0..32 { symbols[k] = alphabet.symbol_of(characters[k]) }
-  bytes = regroup(symbols)
-  for k in 0..32 { save[to + k] = bytes[k] }
-
-  var strays: u32 = 0
-  for k in 0..32 {
-    strays |= if alphabet.has(characters[k]) { 0 } else { u32(1) << k }
-  }
-
-  strays
+// Sets bits in `faults` if any character isn't in the alphabet.
+inline fn decode_block(characters: [u8; 64], edit faults: [u8; 64]) -> [u8; 40] {
+  var symbols = [u8(0); 64]
+  for k in 0..64 { symbols[k] = alphabet.symbol_of(characters[k]) }
+  for k in 0..64 { faults[k] |= alphabet.fault_in(characters[k]) }
+  regroup(symbols)
 }
 
-// Returns all the bits of the symbols and then at least a byte of zeros, or none if the code has
-// anything but symbols.
-simd fn pack(code: [u8]) -> List<u8>? {
-  claim if result is some(packed) { packed.size > 5 * code.size / 8 }
+inline fn is_clear(faults: [u8; 64]) -> Bool { masks.bitmask_x64(k => faults[k] != 0) == 0 }
 
-  blocks = code.size / 32
+// The last block may end up to seven characters past the code, and those count as zeros.
+inline fn load_bare(code: [u8], at: Size, is_last: Bool) -> [u8; 64] {
+  require if is_last { at + 56 < code.size <= at + 64 } else { at + 64 <= code.size }
 
-  // Each block stores a whole vector, and the next one overwrites its zeros.
-  var packed = List.filled(20 * blocks + 32, u8(0))
-  for block in 0..blocks {
-    if decode_block(code, 32 * block, edit packed, 20 * block) != 0 { return none }
+  var characters = [u8(0); 64]
+  if is_last {
+    back = partial_block.load_end(code, at + 48, [zero; 16])
+    for k in 0..32 { characters[k] = code[at + k] }
+    for k in 0..16 { characters[32 + k] = code[at + 32 + k] }
+    for k in 0..16 { characters[48 + k] = back[k] }
+  } else {
+    for k in 0..64 { characters[k] = code[at + k] }
   }
 
-  // The final partial block is filled up with the symbol for zero.
-  if code.size % 32 != 0 {
-    last = partial_block.load(code, code.size % 32, alphabet.character_of(0))
-    if decode_block(last, 0, edit packed, 20 * blocks) != 0 { return none }
-  }
-
-  packed
+  characters
 }
 
-fn first_stray(code: Str) -> Problem {
-  position = code.bytes.find_where(byte => not alphabet.has(byte) and not spacing.has(byte))
-    else panic("a block had a stray character")
+// An encoder adds fewer than five bits to fill up its last symbol.
+inline fn is_possible_length(symbols: Size) -> Bool { 5 * symbols % 8 < 5 }
 
-  (character, _) = code.bytes.decode_char(position) else panic("only ASCII came before it")
-  :stray_character(position, character)
-}
+// Returns the save, or none if the code has anything but symbols, or is no save's code.
+simd fn read_bare(code: [u8]) -> List<u8>? {
+  simd512.enable()
+  if not is_possible_length(code.size) { return none }
 
-// Cuts the packed bits of a code's symbols down to the save. An encoder only fills up its last
-// symbol, with zeros, so anything else after the last whole byte is a slip of the player's.
-fn finish(take packed: List<u8>, symbols: Size, code: Str) -> List<u8> fails Problem {
-  require packed.size > 5 * symbols / 8
+  // The byte after the save has the bits that filled up the last symbol, which have to be zeros.
+  size = 5 * code.size / 8
+  var faults = [u8(0); 64]
 
-  if 5 * symbols % 8 >= 5 { fail :wrong_length(symbols) }
-  size = 5 * symbols / 8
-  if packed[size] != 0 {
-    fail :wrong_ending(code.bytes.find_last_where(alphabet.has) else panic("a symbol set a bit"))
+  if code.size < 64 {
+    var padded = [zero; 64]
+    padded[..code.size].copy_from(code)
+    bytes = decode_block(load_bare(padded, 0, false), edit faults)
+    return if is_clear(faults) and bytes[size] == 0 { bytes[..size].list() } else { none }
   }
 
-  packed.truncate(size)
-  packed
+  // A unit is eight symbols, which is the least that makes whole bytes. A block is eight units.
+  last_unit = code.size.ceil_div(8) - 8
+  var save = List<u8>()
+  save.reserve_exact(5 * (last_unit + 8) + 1)
+  for unit in 0..last_unit by 8 {
+    save.extend(decode_block(load_bare(code, 8 * unit, false), edit faults))
+  }
+
+  // The last block ends with the code's last unit, so it usually overlaps the one before.
+  save.truncate(5 * last_unit)
+  save.extend(decode_block(load_bare(code, 8 * last_unit, true), edit faults))
+  save.push(0)
+  if not is_clear(faults) or save[size] != 0 { return none }
+  save.truncate(size)
+  save
+}
+
+const allowed = ascii_set_where(character => alphabet.has(character) or spacing.has(character))
+
+// Says what's wrong with a code that couldn't be read, which has this many characters that aren't
+// spacing.
+fn diagnose(code: Str, symbols: Size) -> Problem {
+  position = code.bytes.skip(0, allowed)
+  if position < code.size {
+    (character, _) = code.bytes.decode_char(position) else panic("only ASCII came before it")
+    return :stray_character(position, character)
+  }
+
+  if not is_possible_length(symbols) { return :wrong_length(symbols) }
+  :wrong_ending(code.bytes.find_last_where(alphabet.has) else panic("a symbol set a spare bit"))
 }
 
 pub fn decode(code: Str) -> List<u8> fails Problem {
   // A code with no spacing is read where it lies.
-  if pack(code) is some(packed) { return finish(packed, code.size, code) }
+  if not (code.size > 4 and spacing.has(code[4])) and read_bare(code) is some(save) { return save }
 
   symbols = spacing.remove(code)
-  finish(pack(symbols) else fail first_stray(code), symbols.size, code)
+  read_bare(symbols) else fail diagnose(code, symbols.size)
 }

@@ -54,7 +54,7 @@ inline fn encode_block(save: [u8], at: Size, is_last: Bool) -> [Ascii; 64] {
   var front = [u8(0); 32], back = [u8(0); 16]
   for k in 0..32 { front[k] = save[at + k] }
   if is_last {
-    back = partial_block.load_end(save, at + 24)
+    back = partial_block.load_end(save, at + 24, [0; 16])
   } else {
     for k in 0..16 { back[k] = save[at + 24 + k] }
   }

@@ -1,25 +1,25 @@
+import arrays
 import cpu/simd
 
 // Sixteen of these, from any starting point, are a shuffle that slides a vector down.
-const past_end: u8 = 0x80
-const slides = tabulate_slides()
+const past_end: u8 = 0x80  // A shuffle gives zero for this place.
+const slides: [u8; 32] = arrays.filled_by(k => if k < 16 { u8(k) } else { past_end })
 
-fn tabulate_slides() -> [u8; 32] {
-  var places = [past_end; 32]
-  for k in 0..16 { places[k] = u8(k) }
-  places
-}
-
-// Returns the sixteen bytes at `at`, with zeros for those that are past the end of the input.
-// A vector that's loaded from a padded copy has to wait for the copy's stores, so this loads the
-// input's last bytes where they lie, and slides them down.
-pub inline fn load_end(input: [u8], at: Size) -> [u8; 16] {
+// Returns the sixteen bytes at `at`, with the lanes of `fill` for those that are past the end of
+// the input. A vector that's loaded from a padded copy has to wait for the copy's stores, so this
+// loads the input's last bytes where they lie, and slides them down.
+pub inline fn load_end(input: [u8], at: Size, fill: [u8; 16]) -> [u8; 16] {
   require 16 <= input.size, at <= input.size <= at + 16
 
   var last = [u8(0); 16], places = [u8(0); 16]
   for k in 0..16 { last[k] = input[input.size - 16 + k] }
   for k in 0..16 { places[k] = slides[at + 16 - input.size + k] }
-  simd.shuffle_u8x16(last, places)
+  var end = simd.shuffle_u8x16(last, places)
+  for k in 0..16 {
+    end[k] |= if places[k] == past_end { fill[k] } else { 0 }
+  }
+
+  end
 }
 
 // Returns the last `size` bytes of the input as a whole vector, with `fill` in the other lanes.

@@ -5,10 +5,11 @@ test "the block is the input's last bytes and then the fill" {
   }
 }
 
-test "the end is the input's last bytes and then zeros" {
+test "the end is the input's last bytes and then the rest of the fill" {
   input = List.filled_by(each(16, 17, 70), i => u8(i + 1))
+  fill: [u8; 16] = arrays.filled_by(k => u8(200 + k))
   for size in 0..=16 {
-    expect load_end(input, input.size - size).list()
-      == input.last_items(size) + List.filled(16 - size, u8(0))
+    expect load_end(input, input.size - size, fill).list()
+      == input.last_items(size) + fill[size..].list()
   }
 }

@@ -40,7 +40,7 @@ test "decoding gives back a save of each length up to five blocks" (seed: u32) {
 
 test "a stray character is reported wherever it is, in a whole block or a partial one" {
   stray = each('O', '0', 'I', '1', 'a', '-', '\u{0}', '\u{7f}', 'é', '\u{410}', '🌍')
-  code = encode(random.new(1).bytes(55))
+  code = encode(random.new(1).bytes(each(22, 87)))
   for at in 0..code.size {
     expect decode("{code[..at]}{stray}{code[at + 1..]}") fails :stray_character(at, stray)
   }
@@ -52,12 +52,24 @@ test "the first stray character is reported before any other problem" {
 }
 
 test "a code of a length that no save has is refused" {
-  size = each(1, 3, 6, 9, 30, 33, 35, 38, 158)
+  size = each(1, 3, 6, 9, 30, 33, 35, 38, 62, 65, 158)
   expect decode("#".repeat(size)) fails :wrong_length(size)
 }
 
 test "of all the last symbols, only those that an encoder writes are accepted" {
-  (size, spare_bits) = each((2, 2), (4, 4), (5, 1), (7, 3), (31, 3), (32, 0), (34, 2), (164, 4))
+  (size, spare_bits) = each(
+    (2, 2),
+    (4, 4),
+    (5, 1),
+    (7, 3),
+    (31, 3),
+    (32, 0),
+    (34, 2),
+    (63, 3),
+    (64, 0),
+    (66, 2),
+    (164, 4),
+  )
   for symbol in 0..32 {
     code = "Z".repeat(size - 1) + alphabet[symbol..symbol + 1]
     if symbol % (1 << spare_bits) == 0 {
