@@ -70,38 +70,76 @@ inline fn load_bare(code: [u8], at: Size, is_last: Bool) -> [u8; 64] {
 // An encoder adds fewer than five bits to fill up its last symbol.
 inline fn is_possible_length(symbols: Size) -> Bool { 5 * symbols % 8 < 5 }
 
-// Returns the save, or none if the code has anything but symbols, or is no save's code.
-simd fn read_bare(code: [u8]) -> List<u8>? {
+// Sixteen groups of zeros, which fill up a spaced code's last block.
+const spaced_zeros: [u8; 80] = arrays.filled_by(k => if k % 5 == 4 { ' ' } else { zero })
+
+// Returns the characters of sixteen groups, and sets bits in `faults` unless each group is followed
+// by one blank. The last block may end up to nine characters past the code.
+inline fn load_spaced(code: [u8], at: Size, is_last: Bool, edit faults: [u8; 64]) -> [u8; 64] {
+  require if is_last { at + 70 < code.size <= at + 80 } else { at + 80 <= code.size }
+
+  var front = [u8(0); 64], back = [u8(0); 16]
+  for k in 0..64 { front[k] = code[at + k] }
+  if is_last {
+    for k in 0..16 { back[k] = spaced_zeros[64 + k] }
+    back = partial_block.load_end(code, at + 64, back)
+  } else {
+    for k in 0..16 { back[k] = code[at + 64 + k] }
+  }
+
+  spacing.split(front, back, edit faults)
+}
+
+inline fn load(
+  code: [u8],
+  unit: Size,
+  is_spaced: Bool,
+  is_last: Bool,
+  edit faults: [u8; 64],
+) -> [u8; 64] {
+  if is_spaced {
+    load_spaced(code, 10 * unit, is_last, edit faults)
+  } else {
+    load_bare(code, 8 * unit, is_last)
+  }
+}
+
+// Returns the save, or none if the code isn't laid out as expected, or is no save's code.
+inline fn read_as(code: [u8], is_spaced: Bool) -> List<u8>? {
   simd512.enable()
-  if not is_possible_length(code.size) { return none }
+  symbols = if is_spaced { code.size - code.size / 5 } else { code.size }
+  if not is_possible_length(symbols) { return none }
 
   // The byte after the save has the bits that filled up the last symbol, which have to be zeros.
-  size = 5 * code.size / 8
+  size = 5 * symbols / 8
   var faults = [u8(0); 64]
 
-  if code.size < 64 {
-    var padded = [zero; 64]
+  if symbols < 64 {
+    var padded = if is_spaced { spaced_zeros } else { [zero; 80] }
     padded[..code.size].copy_from(code)
-    bytes = decode_block(load_bare(padded, 0, false), edit faults)
+    bytes = decode_block(load(padded, 0, is_spaced, false, edit faults), edit faults)
     return if is_clear(faults) and bytes[size] == 0 { bytes[..size].list() } else { none }
   }
 
   // A unit is eight symbols, which is the least that makes whole bytes. A block is eight units.
-  last_unit = code.size.ceil_div(8) - 8
+  last_unit = symbols.ceil_div(8) - 8
   var save = List<u8>()
   save.reserve_exact(5 * (last_unit + 8) + 1)
   for unit in 0..last_unit by 8 {
-    save.extend(decode_block(load_bare(code, 8 * unit, false), edit faults))
+    save.extend(decode_block(load(code, unit, is_spaced, false, edit faults), edit faults))
   }
 
   // The last block ends with the code's last unit, so it usually overlaps the one before.
   save.truncate(5 * last_unit)
-  save.extend(decode_block(load_bare(code, 8 * last_unit, true), edit faults))
+  save.extend(decode_block(load(code, last_unit, is_spaced, true, edit faults), edit faults))
   save.push(0)
   if not is_clear(faults) or save[size] != 0 { return none }
   save.truncate(size)
   save
 }
+
+simd fn read_bare(code: [u8]) -> List<u8>? { read_as(code, false) }
+simd fn read_spaced(code: [u8]) -> List<u8>? { read_as(code, true) }
 
 const allowed = ascii_set_where(character => alphabet.has(character) or spacing.has(character))
 
@@ -119,8 +157,9 @@ fn diagnose(code: Str, symbols: Size) -> Problem {
 }
 
 pub fn decode(code: Str) -> List<u8> fails Problem {
-  // A code with no spacing is read where it lies.
-  if not (code.size > 4 and spacing.has(code[4])) and read_bare(code) is some(save) { return save }
+  // A code with no spacing, or with one blank after each group, is read where it lies.
+  is_spaced = code.size > 4 and spacing.has(code[4])
+  if (if is_spaced { read_spaced(code) } else { read_bare(code) }) is some(save) { return save }
 
   symbols = spacing.remove(code)
   read_bare(symbols) else fail diagnose(code, symbols.size)

@@ -1,5 +1,7 @@
 // The spacing that makes a code easier to copy, and means nothing.
 
+import arrays
+import cpu/simd
 import ./partial_block
 
 // The size of a code that has a space between each group of four symbols and the next.
@@ -24,6 +26,29 @@ pub inline fn add(characters: [Ascii; 64]) -> [Ascii; 80] {
 
 pub inline fn has(character: u8) -> Bool {
   (character == ' ') | (character == '\t') | (character == '\r') | (character == '\n')
+}
+
+// No two blanks have the same low four bits, so a shuffle finds the one that a character could be.
+const blanks: [u8; 64] =
+  arrays.filled_by(k => " \t\r\n".bytes.first_where(blank => blank % 16 == k % 16) else 0)
+
+// Undoes `add` for the eighty characters of `front` and `back`. Sets bits in `faults` unless every
+// fifth is a blank.
+pub inline fn split(front: [u8; 64], back: [u8; 16], edit faults: [u8; 64]) -> [u8; 64] {
+  var wide = [u8(0); 64], gaps = [u8(0); 64], characters = [u8(0); 64]
+  for k in 0..16 { wide[k] = back[k] }
+  for k in 0..64 {
+    gaps[k] = if k % 5 == 4 { front[k] } else if k % 5 == 0 and k < 16 { wide[k] } else { ' ' }
+  }
+
+  expected = simd.shuffle_u8x64(blanks, gaps)
+  for k in 0..64 { faults[k] |= gaps[k] ^ expected[k] }
+
+  for k in 0..64 {
+    characters[k] = if k < 52 { front[(k + k / 4) % 64] } else { wide[(k + k / 4) % 64] }
+  }
+
+  characters
 }
 
 // For each way that eight characters can be blank or not, the places of those that aren't.

@@ -119,8 +119,19 @@ fn outcome(attempt: fn() -> List<u8> fails Problem) -> (List<u8>?, Problem?) {
   (save, none)
 }
 
+test "a slip at any place in a spaced code gets the plain decoder's answer" {
+  code = encode_spaced(random.new(3).bytes(each(22, 40, 87)))
+  typed = each("", " ", "\n", "\r\n", "#", "Z", "0", ")", "\u{0}", "\u{b}", "\u{a0}")
+  for at in 0..=code.size {
+    for slipped in [code[..at] + typed + code[min(at + 1, code.size)..], code[..at] + typed] {
+      expect outcome(() => decode(slipped)) == outcome(() => plain.decode(slipped))
+    }
+  }
+}
+
 test "a mistyped code gets the plain decoder's answer" (seed: u32, size: u8, slips: List<Slip>) {
-  var typed = encode(random.new(seed).bytes(size)).char_list()
+  original = random.new(seed).bytes(size)
+  var typed = each(encode(original), encode_spaced(original)).char_list()
   for slip in slips {
     match slip {
       :insert(at, character) => typed.insert(at % (typed.size + 1), character)
