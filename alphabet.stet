@@ -20,12 +20,16 @@ pub inline fn character_of(symbol: Symbol) -> Ascii {
   tested claim result == characters[symbol]
 
   signed = i8(symbol)
-  var character = signed + min(signed, 7) + '#'
-  character += if signed > 1 { 12 } else { 0 }
-  character += minus_one_if(signed == 3)
-  character += if signed > 5 { 2 } else { 0 }
+
+  // The two sums don't wait for each other.
+  var early_gaps = min(signed, 7)
+  early_gaps += if signed > 1 { 12 } else { 0 }
+  early_gaps += minus_one_if(signed == 3)
+  early_gaps += if signed > 5 { 2 } else { 0 }
+
+  var character = signed + '#'
   for last_before_gap in [i8(16), 21, 26] { character -= minus_one_if(signed > last_before_gap) }
-  Ascii(character)
+  Ascii(character + early_gaps)
 }
 
 // Undoes `character_of`. The result means nothing unless the character is in the alphabet.
@@ -38,15 +42,16 @@ pub inline fn symbol_of(character: u8) -> u8 {
   var early = i8.wrap((u16(character) + 65 + 1) >> 1)
   early +%= if signed > '%' { 0 } else { 6 }
 
-  var symbol = max(signed, min(early, '?' - 1)) -% 56
-  for last_before_gap in [i8('H'), 'N', 'T'] { symbol +%= minus_one_if(signed > last_before_gap) }
-  u8.wrap(symbol)
+  var late = signed
+  for last_before_gap in [i8('H'), 'N', 'T'] { late +%= minus_one_if(signed > last_before_gap) }
+  u8.wrap(max(late, min(early, '?' - 1)) -% 56)
 }
 
 // The alphabet as an array, which is read by shuffles.
 const characters_row: [u8; 32] = arrays.filled_by(k => characters[k])
 
-// Returns zero just when the character is in the alphabet, so a whole code is checked by `|`.
+// A character is in the alphabet just when its symbol leads back to it. This is zero if so, and
+// vector code joins many with `|` and tests them once.
 pub inline fn fault_in(character: u8) -> u8 {
   tested claim (result == 0) == characters.bytes.has(character)
 

@@ -9,6 +9,7 @@ import ./partial_block
 import ./problem { Problem }
 import ./spacing
 
+// The character for five zero bits.
 const zero: u8 = alphabet.characters[0]
 
 // Neighboring symbols are joined into 10 bits, and those into 20, by multiplying and adding. The
@@ -40,23 +41,31 @@ inline fn regroup(symbols: [u8; 64]) -> [u8; 40] {
   bytes
 }
 
-// Sets bits in `faults` if any character isn't in the alphabet.
-inline fn decode_block(characters: [u8; 64], edit faults: [u8; 64]) -> [u8; 40] {
+// Returns none if any character isn't in the alphabet, or `faults` has a bit set. Those share one
+// test, which comes last, since each branch that waits for a vector slows the whole loop.
+inline fn decode_block(characters: [u8; 64], faults: [u8; 64]) -> [u8; 40]? {
   var symbols = [u8(0); 64]
   for k in 0..64 { symbols[k] = alphabet.symbol_of(characters[k]) }
-  for k in 0..64 { faults[k] |= alphabet.fault_in(characters[k]) }
-  regroup(symbols)
+  bytes = regroup(symbols)
+  at_fault = masks.bitmask_x64(k => (faults[k] | alphabet.fault_in(characters[k])) != 0)
+  if at_fault == 0 { bytes } else { none }
 }
 
-inline fn is_clear(faults: [u8; 64]) -> Bool { masks.bitmask_x64(k => faults[k] != 0) == 0 }
+inline fn decode_bare(characters: [u8; 64]) -> [u8; 40]? { decode_block(characters, [0; 64]) }
+
+inline fn decode_spaced(front: [u8; 64], back: [u8; 16]) -> [u8; 40]? {
+  var faults = [u8(0); 64]
+  characters = spacing.drop_gaps(front, back, edit faults)
+  decode_block(characters, faults)
+}
 
 // The last block may end up to seven characters past the code, and those count as zeros.
-inline fn load_bare(code: [u8], at: Size, is_last: Bool) -> [u8; 64] {
+inline fn read_bare_block(code: [u8], at: Size, is_last: Bool) -> [u8; 40]? {
   require if is_last { at + 56 < code.size <= at + 64 } else { at + 64 <= code.size }
 
   var characters = [u8(0); 64]
   if is_last {
-    back = partial_block.load_end(code, at + 48, [zero; 16])
+    back = partial_block.load_end_filled(code, at + 48, [zero; 16])
     for k in 0..32 { characters[k] = code[at + k] }
     for k in 0..16 { characters[32 + k] = code[at + 32 + k] }
     for k in 0..16 { characters[48 + k] = back[k] }
@@ -64,76 +73,78 @@ inline fn load_bare(code: [u8], at: Size, is_last: Bool) -> [u8; 64] {
     for k in 0..64 { characters[k] = code[at + k] }
   }
 
-  characters
+  decode_bare(characters)
 }
 
-// An encoder adds fewer than five bits to fill up its last symbol.
-inline fn is_possible_length(symbols: Size) -> Bool { 5 * symbols % 8 < 5 }
+// The front and back of a spaced block of zeros.
+const front_fill: [u8; 64] = arrays.filled_by(k => if k % 5 == 4 { ' ' } else { zero })
+const back_fill: [u8; 16] = arrays.filled_by(k => if k % 5 == 0 { ' ' } else { zero })
 
-// Sixteen groups of zeros, which fill up a spaced code's last block.
-const spaced_zeros: [u8; 80] = arrays.filled_by(k => if k % 5 == 4 { ' ' } else { zero })
-
-// Returns the characters of sixteen groups, and sets bits in `faults` unless each group is followed
-// by one blank. The last block may end up to nine characters past the code.
-inline fn load_spaced(code: [u8], at: Size, is_last: Bool, edit faults: [u8; 64]) -> [u8; 64] {
+// The same for a spaced code, whose last block may end up to nine characters past it.
+inline fn read_spaced_block(code: [u8], at: Size, is_last: Bool) -> [u8; 40]? {
   require if is_last { at + 70 < code.size <= at + 80 } else { at + 80 <= code.size }
 
   var front = [u8(0); 64], back = [u8(0); 16]
   for k in 0..64 { front[k] = code[at + k] }
   if is_last {
-    for k in 0..16 { back[k] = spaced_zeros[64 + k] }
-    back = partial_block.load_end(code, at + 64, back)
+    back = partial_block.load_end_filled(code, at + 64, back_fill)
   } else {
     for k in 0..16 { back[k] = code[at + 64 + k] }
   }
 
-  spacing.split(front, back, edit faults)
+  decode_spaced(front, back)
 }
 
-inline fn load(
-  code: [u8],
-  unit: Size,
-  is_spaced: Bool,
-  is_last: Bool,
-  edit faults: [u8; 64],
-) -> [u8; 64] {
+inline fn read_block(code: [u8], unit: Size, is_spaced: Bool, is_last: Bool) -> [u8; 40]? {
   if is_spaced {
-    load_spaced(code, 10 * unit, is_last, edit faults)
+    read_spaced_block(code, 10 * unit, is_last)
   } else {
-    load_bare(code, 8 * unit, is_last)
+    read_bare_block(code, 8 * unit, is_last)
   }
 }
 
-// Returns the save, or none if the code isn't laid out as expected, or is no save's code.
+// A code that's shorter than a block is filled up with zeros.
+inline fn read_short_block(code: [u8], is_spaced: Bool) -> [u8; 40]? {
+  require code.size < (if is_spaced { 80 } else { 64 })
+
+  var front = if is_spaced { front_fill } else { [zero; 64] }
+  front[..min(code.size, 64)].copy_from(code.first_items(64))
+  if not is_spaced { return decode_bare(front) }
+
+  back = if code.size > 64 { partial_block.load_end_filled(code, 64, back_fill) } else { back_fill }
+  decode_spaced(front, back)
+}
+
+// An encoder adds fewer than five bits to fill up its last symbol.
+inline fn is_possible_length(symbols: Size) -> Bool { 5 * symbols % 8 < 5 }
+
+// Returns the save, or none if the code isn't laid out as `is_spaced` says, or is no save's code.
+// Each caller gets a copy in which `is_spaced` is a constant.
 inline fn read_as(code: [u8], is_spaced: Bool) -> List<u8>? {
   simd512.enable()
-  symbols = if is_spaced { code.size - code.size / 5 } else { code.size }
+  symbols: Size = if is_spaced { code.size - code.size / 5 } else { code.size }
   if not is_possible_length(symbols) { return none }
 
-  // The byte after the save has the bits that filled up the last symbol, which have to be zeros.
-  size = 5 * symbols / 8
-  var faults = [u8(0); 64]
-
-  if symbols < 64 {
-    var padded = if is_spaced { spaced_zeros } else { [zero; 80] }
-    padded[..code.size].copy_from(code)
-    bytes = decode_block(load(padded, 0, is_spaced, false, edit faults), edit faults)
-    return if is_clear(faults) and bytes[size] == 0 { bytes[..size].list() } else { none }
-  }
-
   // A unit is eight symbols, which is the least that makes whole bytes. A block is eight units.
-  last_unit = symbols.ceil_div(8) - 8
+  last_unit = max(symbols.ceil_div(8) - 8, 0)
   var save = List<u8>()
   save.reserve_exact(5 * (last_unit + 8) + 1)
-  for unit in 0..last_unit by 8 {
-    save.extend(decode_block(load(code, unit, is_spaced, false, edit faults), edit faults))
+
+  if symbols < 64 {
+    save.extend(try read_short_block(code, is_spaced))
+  } else {
+    for unit in 0..last_unit by 8 { save.extend(try read_block(code, unit, is_spaced, false)) }
+
+    // The last block ends with the code's last unit, so it usually overlaps the one before.
+    save.truncate(5 * last_unit)
+    save.extend(try read_block(code, last_unit, is_spaced, true))
   }
 
-  // The last block ends with the code's last unit, so it usually overlaps the one before.
-  save.truncate(5 * last_unit)
-  save.extend(decode_block(load(code, last_unit, is_spaced, true, edit faults), edit faults))
+  // The byte after the save has the bits that filled up the last symbol, which have to be zeros.
+  // There may be no such bits, but pushing a byte costs less than a branch on the code's length.
+  size = 5 * symbols / 8
   save.push(0)
-  if not is_clear(faults) or save[size] != 0 { return none }
+  if save[size] != 0 { return none }
   save.truncate(size)
   save
 }
@@ -159,7 +170,8 @@ fn diagnose(code: Str, symbols: Size) -> Problem {
 pub fn decode(code: Str) -> List<u8> fails Problem {
   // A code with no spacing, or with one blank after each group, is read where it lies.
   is_spaced = code.size > 4 and spacing.has(code[4])
-  if (if is_spaced { read_spaced(code) } else { read_bare(code) }) is some(save) { return save }
+  in_place = if is_spaced { read_spaced(code) } else { read_bare(code) }
+  if take in_place is some(save) { return save }
 
   symbols = spacing.remove(code)
   read_bare(symbols) else fail diagnose(code, symbols.size)

@@ -47,14 +47,14 @@ inline fn regroup(front: [u8; 32], back: [u8; 16]) -> [Symbol; 64] {
   symbols
 }
 
-// The block may end up to four bytes past the save, and those count as zeros.
+// The last block may end up to four bytes past the save, and those count as zeros.
 inline fn encode_block(save: [u8], at: Size, is_last: Bool) -> [Ascii; 64] {
   require if is_last { at + 36 <= save.size <= at + 40 } else { at + 40 <= save.size }
 
   var front = [u8(0); 32], back = [u8(0); 16]
   for k in 0..32 { front[k] = save[at + k] }
   if is_last {
-    back = partial_block.load_end(save, at + 24, [0; 16])
+    back = partial_block.load_end(save, at + 24)
   } else {
     for k in 0..16 { back[k] = save[at + 24 + k] }
   }
@@ -65,37 +65,37 @@ inline fn encode_block(save: [u8], at: Size, is_last: Bool) -> [Ascii; 64] {
   characters
 }
 
+inline fn append(edit code: List<Ascii>, characters: [Ascii; 64], is_spaced: Bool) {
+  if is_spaced { code.extend(spacing.add(characters)) } else { code.extend(characters) }
+}
+
+// Each caller gets a copy in which `is_spaced` is a constant. The code is built by `extend`, since
+// zeroing a list to store into would take about as long as encoding.
 inline fn write(save: [u8], is_spaced: Bool) -> List<Ascii> {
   simd512.enable()
-  symbols = (8 * save.size).ceil_div(5)
-  size = if is_spaced { spacing.spaced_size(symbols) } else { symbols }
-
-  if save.size < 40 {
-    var padded = [u8(0); 40]
-    padded[..save.size].copy_from(save)
-    characters = encode_block(padded, 0, false)
-    return if is_spaced {
-      spacing.add(characters)[..size].list()
-    } else {
-      characters[..size].list()
-    }
-  }
 
   // A unit is five bytes, which is the least that makes whole symbols. A block is eight units.
-  last_unit = save.size.ceil_div(5) - 8
+  last_unit = max(save.size.ceil_div(5) - 8, 0)
   unit_size = if is_spaced { 10 } else { 8 }
   var code = List<Ascii>()
   code.reserve_exact(unit_size * (last_unit + 8))
-  for unit in 0..last_unit by 8 {
-    characters = encode_block(save, 5 * unit, false)
-    if is_spaced { code.extend(spacing.add(characters)) } else { code.extend(characters) }
+
+  if save.size < 40 {
+    var padded = [u8(0); 64]
+    padded[..save.size].copy_from(save)
+    append(edit code, encode_block(padded, 0, false), is_spaced)
+  } else {
+    for unit in 0..last_unit by 8 {
+      append(edit code, encode_block(save, 5 * unit, false), is_spaced)
+    }
+
+    // The last block ends with the save's last unit, so it usually overlaps the one before.
+    code.truncate(unit_size * last_unit)
+    append(edit code, encode_block(save, 5 * last_unit, true), is_spaced)
   }
 
-  // The last block ends with the save's last unit, so it usually overlaps the one before.
-  code.truncate(unit_size * last_unit)
-  characters = encode_block(save, 5 * last_unit, true)
-  if is_spaced { code.extend(spacing.add(characters)) } else { code.extend(characters) }
-  code.truncate(size)
+  symbols = (8 * save.size).ceil_div(5)
+  code.truncate(if is_spaced { spacing.spaced_size(symbols) } else { symbols })
   code
 }
 

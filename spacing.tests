@@ -1,7 +1,8 @@
-test "every pattern of blanks is removed, from each quarter of a whole or a partial block" {
-  offset = each(0, 8, 16, 24, 32)
+test "every pattern of blanks is removed, from each eighth of a whole or a partial block" {
+  size = each(45, 64, 77)
+  offset = 8 * each(0..size / 8)
   for pattern in 0..256 {
-    var code = List.filled_by(45, i => u8('A' + i))
+    var code = List.filled_by(size, i => u8('A' + i))
     for place in 0..8 {
       if (pattern >> place) % 2 == 1 { code[offset + place] = " \t\r\n"[place % 4] }
     }
@@ -13,4 +14,18 @@ test "every pattern of blanks is removed, from each quarter of a whole or a part
 test "nothing but the four blanks is removed" {
   all = List.filled_by(256, byte => u8(byte))
   expect remove(all) == all.filter(byte => not [u8(9), 10, 13, 32].has(byte))
+}
+
+test "a block's gaps may hold the four blanks, and nothing else" {
+  gap = 5 * each(0..16) + 4
+  characters: [Ascii; 64] = arrays.filled_by(k => Ascii('0' + k))
+  var spaced = arrays.map(add(characters), character => u8(character))
+  for byte in 0..256 {
+    spaced[gap] = u8(byte)
+    var faults = [u8(0); 64]
+    front: [u8; 64] = arrays.filled_by(k => spaced[k])
+    back: [u8; 16] = arrays.filled_by(k => spaced[64 + k])
+    expect drop_gaps(front, back, edit faults).list() == characters.map(character => u8(character))
+    expect faults.all(fault => fault == 0) == [9, 10, 13, 32].has(byte)
+  }
 }
