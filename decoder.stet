@@ -42,13 +42,15 @@ inline fn regroup(symbols: [u8; 64]) -> [u8; 40] {
 }
 
 // Returns none if any character isn't in the alphabet, or `faults` has a bit set. Those share one
-// test, which comes last, since each branch that waits for a vector slows the whole loop.
+// test, since each branch that waits for a vector slows the whole loop.
 inline fn decode_block(characters: [u8; 64], faults: [u8; 64]) -> [u8; 40]? {
-  var symbols = [u8(0); 64]
-  for k in 0..64 { symbols[k] = alphabet.symbol_of(characters[k]) }
-  bytes = regroup(symbols)
-  at_fault = masks.bitmask_x64(k => (faults[k] | alphabet.fault_in(characters[k])) != 0)
-  if at_fault == 0 { bytes } else { none }
+  var symbols = [u8(0); 64], all_faults = [u8(0); 64]
+  for k in 0..64 {
+    symbols[k] = alphabet.symbol_of(characters[k])
+    all_faults[k] = faults[k] | alphabet.fault_in(characters[k])
+  }
+
+  if masks.bitmask_x64(k => all_faults[k] != 0) == 0 { regroup(symbols) } else { none }
 }
 
 inline fn decode_bare(characters: [u8; 64]) -> [u8; 40]? { decode_block(characters, [0; 64]) }
