@@ -2,6 +2,8 @@
 // branches, so a loop that takes it for each lane of a block becomes vector instructions.
 
 import arrays
+import masks
+import cpu/simd
 
 // Left out are 0 O, 1 I, 2 (like Z), 5 (like S), 6 (like G), 8 (like B) and U (like V).
 pub const characters = "#%3479=?@ABCDEFGHJKLMNPQRSTVWXYZ"
@@ -47,19 +49,29 @@ pub inline fn symbol_of(character: u8) -> u8 {
   u8.wrap(max(late, min(early, '?' - 1)) -% 56)
 }
 
-// The alphabet as an array, which is read by shuffles.
-const characters_row: [u8; 32] = arrays.filled_by(k => characters[k])
+// Think of ASCII as eight rows of sixteen columns. Each column has a bit for each row, which is set
+// if that character is in the alphabet. A shuffle reads a table of sixteen bytes, which is repeated
+// for each quarter of a block.
+const row_bits: [u8; 64] = arrays.filled_by(row => u8(1) << (row % 8))
+const rows_by_column = tabulate_rows()
 
-// A character is in the alphabet just when its symbol leads back to it. This is zero if so, and
-// vector code joins many with `|` and tests them once.
-pub inline fn fault_in(character: u8) -> u8 {
-  tested claim (result == 0) == characters.bytes.has(character)
-
-  character ^ characters_row[symbol_of(character) & 31]
+fn tabulate_rows() -> [u8; 64] {
+  var rows = [u8(0); 16]
+  for character in characters.bytes { rows[character & 15] |= row_bits[character >> 4] }
+  arrays.filled_by(column => rows[column % 16])
 }
 
-pub inline fn has(character: u8) -> Bool {
-  tested claim result == characters.bytes.has(character)
+// Returns a bit for each character that isn't in the alphabet.
+pub inline fn strays_in(block: [u8; 64]) -> u64 {
+  tested claim every k in 0..64 { (((result >> k) & 1) == 0) == characters.bytes.has(block[k]) }
 
-  fault_in(character) == 0
+  var rows = [u8(0); 64]
+  for k in 0..64 { rows[k] = block[k] >> 4 }
+  bits = simd.shuffle_u8x64(row_bits, rows)
+
+  // A byte that isn't ASCII gets no rows at all from this shuffle.
+  allowed = simd.shuffle_u8x64(rows_by_column, block)
+  masks.bitmask_x64(k => (bits[k] & allowed[k]) == 0)
 }
+
+pub fn has(character: u8) -> Bool { characters.bytes.has(character) }

@@ -12,3 +12,12 @@ test "each byte is the plain decoder's symbol, or isn't in the alphabet" {
     expect found == plain.alphabet.bytes.find(u8(byte))
   }
 }
+
+test "each byte that the plain decoder doesn't know is a stray, in each lane" {
+  lane = each(0..64)
+  for byte in 0..256 {
+    var block = [u8('A'); 64]
+    block[lane] = u8(byte)
+    expect strays_in(block) == (if plain.alphabet.bytes.has(u8(byte)) { 0 } else { u64(1) << lane })
+  }
+}

@@ -2,7 +2,6 @@
 // local array here is meant to be one or two instructions of AVX-512, or twice as many of AVX2.
 
 import arrays
-import masks
 import cpu/simd512
 import ./alphabet
 import ./partial_block
@@ -41,24 +40,20 @@ inline fn regroup(symbols: [u8; 64]) -> [u8; 40] {
   bytes
 }
 
-// Returns none if any character isn't in the alphabet, or `faults` has a bit set. Those share one
+// Returns none if any character isn't in the alphabet, or `bad_gaps` has a bit set. Those share one
 // test, since each branch that waits for a vector slows the whole loop.
-inline fn decode_block(characters: [u8; 64], faults: [u8; 64]) -> [u8; 40]? {
-  var symbols = [u8(0); 64], all_faults = [u8(0); 64]
-  for k in 0..64 {
-    symbols[k] = alphabet.symbol_of(characters[k])
-    all_faults[k] = faults[k] | alphabet.fault_in(characters[k])
-  }
+inline fn decode_block(characters: [u8; 64], bad_gaps: u64) -> [u8; 40]? {
+  if (alphabet.strays_in(characters) | bad_gaps) != 0 { return none }
 
-  if masks.bitmask_x64(k => all_faults[k] != 0) == 0 { regroup(symbols) } else { none }
+  var symbols = [u8(0); 64]
+  for k in 0..64 { symbols[k] = alphabet.symbol_of(characters[k]) }
+  regroup(symbols)
 }
 
-inline fn decode_bare(characters: [u8; 64]) -> [u8; 40]? { decode_block(characters, [0; 64]) }
+inline fn decode_bare(characters: [u8; 64]) -> [u8; 40]? { decode_block(characters, 0) }
 
 inline fn decode_spaced(front: [u8; 64], back: [u8; 16]) -> [u8; 40]? {
-  var faults = [u8(0); 64]
-  characters = spacing.drop_gaps(front, back, edit faults)
-  decode_block(characters, faults)
+  decode_block(spacing.drop_gaps(front, back), spacing.bad_gaps(front, back))
 }
 
 // The last block may end up to seven characters past the code, and those count as zeros.

@@ -15,9 +15,10 @@ pub fn has(character: u8) -> Bool { blanks.bytes.has(character) }
 const blanks_by_low_bits: [u8; 64] =
   arrays.filled_by(k => blanks.bytes.first_where(blank => blank % 16 == k % 16) else 0)
 
-// Returns a row that's equal to this one in just the lanes that are blank.
-inline fn nearest_blanks(characters: [u8; 64]) -> [u8; 64] {
-  simd.shuffle_u8x64(blanks_by_low_bits, characters)
+// Returns a bit for each character that isn't a blank.
+inline fn not_blank(characters: [u8; 64]) -> u64 {
+  candidates = simd.shuffle_u8x64(blanks_by_low_bits, characters)
+  masks.bitmask_x64(k => characters[k] != candidates[k])
 }
 
 // The size of a code that has a space between each group and the next.
@@ -40,25 +41,15 @@ pub inline fn add(characters: [Ascii; 64]) -> [Ascii; 80] {
   spaced
 }
 
-// The lanes where either of the rows below has a gap.
-const gap_lanes: [u8; 64] =
-  arrays.filled_by(k => if k % 5 == 4 or (k % 5 == 0 and k < 16) { 0xff } else { 0 })
+inline fn widen(back: [u8; 16]) -> [u8; 64] {
+  var wide = [u8(0); 64]
+  for k in 0..16 { wide[k] = back[k] }
+  wide
+}
 
-// Undoes `add` for the eighty characters of `front` and `back`. Sets bits in `faults` unless every
-// fifth is a blank.
-pub inline fn drop_gaps(front: [u8; 64], back: [u8; 16], edit faults: [u8; 64]) -> [u8; 64] {
-  var rest = [u8(0); 64]
-  for k in 0..16 { rest[k] = back[k] }
-
-  // The two rows have their gaps in different lanes, so one row can hold them all.
-  var gaps = [u8(0); 64]
-  for k in 0..64 {
-    gaps[k] = if k % 5 == 4 { front[k] } else { rest[k] }
-  }
-
-  nearest = nearest_blanks(gaps)
-  for k in 0..64 { faults[k] |= (gaps[k] ^ nearest[k]) & gap_lanes[k] }
-
+// Undoes `add` for the eighty characters of `front` and `back`.
+pub inline fn drop_gaps(front: [u8; 64], back: [u8; 16]) -> [u8; 64] {
+  rest = widen(back)
   var characters = [u8(0); 64]
   for k in 0..64 {
     characters[k] = if k < 52 { front[(k + k / 4) % 64] } else { rest[(k + k / 4) % 64] }
@@ -67,14 +58,27 @@ pub inline fn drop_gaps(front: [u8; 64], back: [u8; 16], edit faults: [u8; 64]) 
   characters
 }
 
+// `front` and `back` have their gaps in different lanes, so one row can hold them all.
+const gap_lanes = masks.bitmask_x64(k => k % 5 == 4 or (k % 5 == 0 and k < 16))
+
+// Returns a bit for each character that `drop_gaps` drops and that isn't a blank.
+pub inline fn bad_gaps(front: [u8; 64], back: [u8; 16]) -> u64 {
+  rest = widen(back)
+  var gaps = [u8(0); 64]
+  for k in 0..64 {
+    gaps[k] = if k % 5 == 4 { front[k] } else { rest[k] }
+  }
+
+  not_blank(gaps) & gap_lanes
+}
+
 // Stores the characters that aren't blank at `to`, leaving out the first `skipped` lanes, and
 // returns where they end.
 inline fn squeeze(characters: [u8; 64], skipped: Size, edit kept: [u8], to: Size) -> Size {
   require skipped < 64, to + 64 <= kept.size
 
-  nearest = nearest_blanks(characters)
-  keep = masks.bitmask_x64(k => characters[k] != nearest[k])
-  filters.append_selected_u8(characters, (keep >> skipped) << skipped, edit kept, to)
+  keep = (not_blank(characters) >> skipped) << skipped
+  filters.append_selected_u8(characters, keep, edit kept, to)
 }
 
 // Returns the code with no blanks, wherever they were.

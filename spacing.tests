@@ -22,10 +22,9 @@ test "a block's gaps may hold the four blanks, and nothing else" {
   var spaced = arrays.map(add(characters), character => u8(character))
   for byte in 0..256 {
     spaced[gap] = u8(byte)
-    var faults = [u8(0); 64]
     front: [u8; 64] = arrays.filled_by(k => spaced[k])
     back: [u8; 16] = arrays.filled_by(k => spaced[64 + k])
-    expect drop_gaps(front, back, edit faults).list() == characters.map(character => u8(character))
-    expect faults.all(fault => fault == 0) == [9, 10, 13, 32].has(byte)
+    expect drop_gaps(front, back).list() == characters.map(character => u8(character))
+    expect (bad_gaps(front, back) == 0) == [9, 10, 13, 32].has(byte)
   }
 }

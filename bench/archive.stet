@@ -54,6 +54,12 @@ fn check(save: [u8], world: Size) {
   if worldcode.decode(spaced) != save {
     panic("world {world} didn't come back from its spaced code")
   }
+
+  // A blank that's out of step takes the code off the quick path.
+  (at, blank) = (world % (spaced.size + 1), " \t\r\n"[world % 4..world % 4 + 1])
+  if worldcode.decode("{spaced[..at]}{blank}{spaced[at..]}") != save {
+    panic("world {world} didn't come back with an extra blank")
+  }
 }
 
 const strays = ['O', '0', 'I', '1', 'U', '$', 'a', '[', '\u{0}', '\u{7f}', 'é', '\u{410}', '🌍']
@@ -99,7 +105,7 @@ fn main() {
   time("decode", world => worldcode.decode(codes[world]).last())
   time("decode, spaced", world => worldcode.decode(spaced[world]).last())
 
-  // Saves that are shorter than a vector take a path of their own, and none is too long.
+  // Saves that are shorter than a block take a path of their own, and none is too long.
   var rng = random.new(1)
   for size in 0..80 { check(rng.bytes(size), world_count + size) }
   check(rng.bytes(20_000_003), world_count + 80)
