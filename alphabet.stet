@@ -19,7 +19,7 @@ inline fn minus_one_if(is_true: Bool) -> i8 {
 // for the gaps where I, O and U would be. The comparisons are a signed `>` because that's AVX2's
 // only ordering of bytes, and any other would take more instructions.
 pub inline fn character_of(symbol: Symbol) -> Ascii {
-  tested claim result == characters[symbol]
+  claim result == characters[symbol]
 
   signed = i8(symbol)
 
@@ -36,7 +36,7 @@ pub inline fn character_of(symbol: Symbol) -> Ascii {
 
 // Undoes `character_of`. The result means nothing unless the character is in the alphabet.
 pub inline fn symbol_of(character: u8) -> u8 {
-  tested claim if has(character) { result < 32 and characters[result] == character }
+  claim if has(character) { result < 32 and characters[result] == character }
 
   // From '?' to the first gap, a character is 56 more than its symbol. An average closes up the
   // earlier characters, and lines them up just below '?'.
@@ -63,7 +63,7 @@ fn tabulate_rows() -> [u8; 64] {
 
 // Returns a bit for each character that isn't in the alphabet.
 pub inline fn strays_in(block: [u8; 64]) -> u64 {
-  tested claim every k in 0..64 { (((result >> k) & 1) == 0) == characters.bytes.has(block[k]) }
+  claim every k in 0..64 { (((result >> k) & 1) == 0) == characters.bytes.has(block[k]) }
 
   var rows = [u8(0); 64]
   for k in 0..64 { rows[k] = block[k] >> 4 }
