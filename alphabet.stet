@@ -1,9 +1,9 @@
 // The alphabet, and the step between one five-bit symbol and its character. That step has no
 // branches, so a loop that takes it for each lane of a block becomes vector instructions.
 
-import arrays
 import masks
 import cpu/simd
+import ./row
 
 // Left out are 0 O, 1 I, 2 (like Z), 5 (like S), 6 (like G), 8 (like B) and U (like V).
 pub const characters = "#%3479=?@ABCDEFGHJKLMNPQRSTVWXYZ"
@@ -52,13 +52,13 @@ pub inline fn symbol_of(character: u8) -> u8 {
 // Think of ASCII as eight rows of sixteen columns. Each column has a bit for each row, which is set
 // if that character is in the alphabet. A shuffle reads a table of sixteen bytes, which is repeated
 // for each quarter of a block.
-const row_bits: [u8; 64] = arrays.filled_by(row => u8(1) << (row % 8))
+const row_bits: [u8; 64] = row.tabulate(k => u8(1) << (k % 8))
 const rows_by_column = tabulate_rows()
 
 fn tabulate_rows() -> [u8; 64] {
   var rows = [u8(0); 16]
   for character in characters.bytes { rows[character & 15] |= row_bits[character >> 4] }
-  arrays.filled_by(column => rows[column % 16])
+  row.tabulate(k => rows[k % 16])
 }
 
 // Returns a bit for each character that isn't in the alphabet.

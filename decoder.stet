@@ -1,11 +1,11 @@
 // Reads a code a block at a time: sixty-four characters in, and forty bytes out. Each loop over a
 // local array here is meant to be one or two instructions of AVX-512, or twice as many of AVX2.
 
-import arrays
 import cpu/simd512
 import ./alphabet
 import ./partial_block
 import ./problem { Problem }
+import ./row
 import ./spacing
 
 // The character for five zero bits.
@@ -13,14 +13,17 @@ const zero: u8 = alphabet.characters[0]
 
 // Neighboring symbols are joined into 10 bits, and those into 20, by multiplying and adding. The
 // first 20 bits of each unit are moved up by four, to lie in their bytes as they do in the save.
-const symbol_weights: [i8; 64] = arrays.filled_by(k => if k % 2 == 0 { 32 } else { 1 })
+const symbol_weights: [i8; 2] = [32, 1]
 const pair_weights: [i16; 4] = [1 << 14, 1 << 4, 1 << 10, 1]
 
 // Where a unit's five bytes end up in its 64-bit lane.
 const byte_places = [2, 1, 0, 5, 4]
 
 inline fn regroup(symbols: [u8; 64]) -> [u8; 40] {
-  pairs = simd512.mul_add_pairs_u8x64(symbols, symbol_weights)
+  var weights = [i8(0); 64]
+  for k in 0..64 { weights[k] = symbol_weights[k % 2] }
+  pairs = simd512.mul_add_pairs_u8x64(symbols, weights)
+
   var fours = [i32(0); 16]
   for k in 0..16 {
     fours[k] = i32(pairs[2 * k]) * i32(pair_weights[2 * k % 4])
@@ -74,8 +77,8 @@ inline fn read_bare_block(code: [u8], at: Size, is_last: Bool) -> [u8; 40]? {
 }
 
 // The front and back of a spaced block of zeros.
-const front_fill: [u8; 64] = arrays.filled_by(k => if k % 5 == 4 { ' ' } else { zero })
-const back_fill: [u8; 16] = arrays.filled_by(k => if k % 5 == 0 { ' ' } else { zero })
+const front_fill: [u8; 64] = row.tabulate(k => if k % 5 == 4 { ' ' } else { zero })
+const back_fill: [u8; 16] = row.tabulate(k => if k % 5 == 0 { ' ' } else { zero })
 
 // The same for a spaced code, whose last block may end up to nine characters past it.
 inline fn read_spaced_block(code: [u8], at: Size, is_last: Bool) -> [u8; 40]? {

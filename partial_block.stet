@@ -1,12 +1,12 @@
 // Loads the end of an input as a whole vector. One that's loaded from a padded copy has to wait for
 // the copy's stores, so these load the input's last bytes where they lie, and slide them down.
 
-import arrays
 import cpu/simd
+import ./row
 
 // Sixteen of these, from any starting point, are a shuffle that slides a vector down.
 const past_end: u8 = 0x80  // A shuffle gives zero for this place.
-const slides: [u8; 32] = arrays.filled_by(k => if k < 16 { u8(k) } else { past_end })
+const slides: [u8; 32] = row.tabulate(k => if k < 16 { u8(k) } else { past_end })
 
 // Returns the sixteen bytes at `at`, with zeros for those that are past the end of the input.
 pub inline fn load_end(input: [u8], at: Size) -> [u8; 16] {

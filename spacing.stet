@@ -1,11 +1,11 @@
 // The spacing that makes a code easier to copy, and means nothing. A group is four characters, so a
 // block of sixty-four takes eighty when each group is followed by a blank.
 
-import arrays
 import masks
 import cpu/filters
 import cpu/simd
 import cpu/simd512
+import ./row
 
 const blanks = " \t\r\n"
 
@@ -13,7 +13,7 @@ pub fn has(character: u8) -> Bool { blanks.bytes.has(character) }
 
 // No two blanks have the same low four bits, and those are what a shuffle looks a character up by.
 const blanks_by_low_bits: [u8; 64] =
-  arrays.filled_by(k => blanks.bytes.first_where(blank => blank % 16 == k % 16) else 0)
+  row.tabulate(k => blanks.bytes.first_where(blank => blank % 16 == k % 16) else 0)
 
 // Returns a bit for each character that isn't a blank.
 inline fn not_blank(characters: [u8; 64]) -> u64 {

@@ -18,12 +18,13 @@ test "nothing but the four blanks is removed" {
 
 test "a block's gaps may hold the four blanks, and nothing else" {
   gap = 5 * each(0..16) + 4
-  characters: [Ascii; 64] = arrays.filled_by(k => Ascii('0' + k))
-  var spaced = arrays.map(add(characters), character => u8(character))
+  var characters = [Ascii(0); 64]
+  for k in 0..64 { characters[k] = Ascii('0' + k) }
+  var spaced = add(characters).map(character => u8(character))
   for byte in 0..256 {
     spaced[gap] = u8(byte)
-    front: [u8; 64] = arrays.filled_by(k => spaced[k])
-    back: [u8; 16] = arrays.filled_by(k => spaced[64 + k])
+    front: [u8; 64] = row.tabulate(k => spaced[k])
+    back: [u8; 16] = row.tabulate(k => spaced[64 + k])
     expect drop_gaps(front, back).list() == characters.map(character => u8(character))
     expect (bad_gaps(front, back) == 0) == [9, 10, 13, 32].has(byte)
   }
