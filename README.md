@@ -1,6 +1,6 @@
 # worldcode
 A Stet package that turns a saved game into a code that's easy to copy by hand, and reads it back.
-It converts twenty bytes to thirty-two characters at a time, with SIMD.
+It converts forty bytes to sixty-four characters at a time, with SIMD.
 
 Add it to your program with `stet add PATH/TO/THIS/FOLDER games/worldcode`.
 
@@ -69,15 +69,24 @@ It draws an island and prints its code. Given a code, it draws that world, or po
     character 12, '8', doesn't belong in a code
 
 ## Speed
-`stet build bench/archive.stet -o tmp/archive && tmp/archive` makes up a million worlds of 80 to 120
-bytes, checks them all and times them, in about two seconds. On one core of a 2.1 GHz Xeon, using
-AVX2, and with a new result allocated for each world:
+`stet build bench/load.stet -o tmp/load && tmp/load` makes up a million worlds of 80 to 120 bytes, and
+goes through them twenty times. Each is written as a bare and a spaced code and read back from both,
+with some line breaks and typos. On one core of a 2 GHz Xeon that takes 2.5 s with AVX-512 and 3.9 s
+with AVX2. Its 138 MB of memory is nearly all the archive.
 
-| A million worlds | Bare | Spaced |
+bench/shapes.stet times single calls, at other sizes too. For a world of 80 to 120 bytes:
+
+| A call | AVX-512 | AVX2 |
 |-|-:|-:|
-| Encoding | 39 ms | 83 ms |
-| Decoding | 47 ms | 103 ms |
-| Encoding symbol by symbol, for comparison | 175 ms | |
+| `encode` | 18 ns | 31 ns |
+| `encode_spaced` | 21 ns | 39 ns |
+| `decode`, with no spacing | 21 ns | 36 ns |
+| `decode`, with one space or line break after each group | 28 ns | 52 ns |
+| `decode`, with other spacing, such as lines that end in CR LF | 63 ns | 108 ns |
+
+A call allocates only its result, except that a code with other spacing or a problem is also copied.
+A result has room for at least a block, so to keep a great many codes of tiny saves, call
+`shrink_to_fit` on each.
 
 ## What's proved, and what's tested
 Proved of the package's own code:
@@ -91,8 +100,9 @@ Proved of plain.stet, a version that works symbol by symbol and shares no logic 
 
 Only tested:
 - That `encode` and `decode` give the plain version's answers, and so that those two rules hold of
-  them. The tests try every length up to 200 bytes, generated saves and mistyped codes. The archive
-  tries round trips and typos on the processor's real vector instructions, with one save of 20 MB.
+  them. The tests try every length up to 200 bytes, generated saves and mistyped codes.
+  bench/archive.stet tries round trips and typos on the processor's real vector instructions, with
+  and without AVX-512, for a million worlds and one of 20 MB.
 - Spacing, which character a problem names, the refusal of a wrong length or ending, and the messages.
-- That `decode` never reaches one of its three explicit panics, each of which would mean a bug in it.
+- That `decode` never reaches one of its two explicit panics, each of which would mean a bug in it.
 - That no two characters look alike, against a list of the usual mix-ups.
