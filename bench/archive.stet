@@ -3,6 +3,7 @@
 
 import random
 import worldcode
+import ./refusals
 
 const world_count = 1_000_000
 
@@ -110,4 +111,9 @@ fn main() {
   for size in 0..80 { check(rng.bytes(size), world_count + size) }
   check(rng.bytes(20_000_003), world_count + 80)
   Console.print("worlds of 0 to 79 bytes, and one of 20 MB, came back")
+
+  refusals.check_lengths_and_endings()
+  Console.print("each wrong length and wrong ending was reported")
+  refusals.check_strays()
+  Console.print("each stray was reported, at each place in short codes and long ones")
 }

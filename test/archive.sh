@@ -14,4 +14,6 @@ for option in "" --no-avx512; do
   grep -q '^1,000,000 worlds, .* all came back$' "$folder/report"
   grep -q '^a typo in each code was reported where it was made$' "$folder/report"
   grep -q '^worlds of 0 to 79 bytes, and one of 20 MB, came back$' "$folder/report"
+  grep -q '^each wrong length and wrong ending was reported$' "$folder/report"
+  grep -q '^each stray was reported, at each place in short codes and long ones$' "$folder/report"
 done
