@@ -1,37 +1,37 @@
 // The format, written one symbol at a time in the most obvious way. The package's own code is
 // compared with this, so the two must share no helper or constant.
 
+import ./format
 import ./problem { Problem }
 
 pub const alphabet = "#%3479=?@ABCDEFGHJKLMNPQRSTVWXYZ"
 
 // Bits past the end of a save count as zeros.
-pub fn byte_or_zero(save: [u8], at: Size) -> Int {
+fn byte_or_zero(save: [u8], at: Size) -> Int {
   if at < save.size { save[at] } else { 0 }
 }
 
 // The five bits that start at bit `5 * index`, counting from the first byte's highest bit.
-pub fn symbol_at(save: [u8], index: Size) -> Int {
+fn symbol_at(save: [u8], index: Size) -> Int {
   bit = 5 * index
   window = byte_or_zero(save, bit / 8) * 256 + byte_or_zero(save, bit / 8 + 1)
   (window >> (11 - bit % 8)) % 32
 }
 
 pub fn encode(save: [u8]) -> Text {
-  claim result.size == (8 * save.size).ceil_div(5)
-  claim every i in 0..result.size { result[i] == alphabet[symbol_at(save, i)] }
+  claim format.is_code_of(result, save)
 
   var code = ""
   for index in 0..(8 * save.size).ceil_div(5) { code.push(alphabet[symbol_at(save, index)]) }
   code
 }
 
-pub fn symbol_or_zero(symbols: [u8], at: Size) -> Int {
+fn symbol_or_zero(symbols: [u8], at: Size) -> Int {
   if at < symbols.size { symbols[at] } else { 0 }
 }
 
 // The eight bits that start at bit `8 * index` of the symbols.
-pub fn byte_at(symbols: [u8], index: Size) -> u8 {
+fn byte_at(symbols: [u8], index: Size) -> u8 {
   require index <= symbols.size
 
   bit = 8 * index
@@ -42,45 +42,32 @@ pub fn byte_at(symbols: [u8], index: Size) -> u8 {
   u8((window >> (7 - bit % 5)) % 256)
 }
 
-// The symbols of a code that has nothing else in it.
-pub spec fn symbols_of(code: [u8]) -> [u8] {
-  code.map(byte => u8.wrap(alphabet.bytes.find(byte) else 0))
-}
-
-spec fn is_stray(byte: u8) -> Bool {
-  not alphabet.bytes.has(byte) and byte is not ' ' | '\t' | '\r' | '\n'
-}
-
 pub fn decode(code: Str) -> List<u8> fails Problem {
-  // A code is refused for a stray character just when it has one, and the first is named.
-  claim (fails :stray_character(_, _)) == any byte in code.bytes { is_stray(byte) }
-  claim if fails :stray_character(position, _) {
-    position < code.size
-      and is_stray(code[position])
-      and every i in 0..position { not is_stray(code[i]) }
-  }
-
-  // What it makes of a code with no spacing and no stray character.
-  spec is_bare = every byte in code.bytes { alphabet.bytes.has(byte) }
-  spec whole_bytes = 5 * code.size / 8
-
-  claim if is_bare {
-    succeeds
-      == ((8 * whole_bytes).ceil_div(5) == code.size
-        and byte_at(symbols_of(code), whole_bytes) == 0)
-  }
-
-  claim if is_bare and succeeds {
-    result.size == whole_bytes
-      and every i in 0..whole_bytes { result[i] == byte_at(symbols_of(code), i) }
-  }
+  claim never panics
+  claim succeeds == format.is_code(format.without_blanks(code))
+  claim if succeeds { format.is_save_of(result, format.without_blanks(code)) }
+  claim if fails problem { format.is_problem_of(problem, code) }
+  claim (fails :stray_character(_, _)) == not format.has_no_stray(code)
 
   var symbols = List<u8>(), last_position = 0
   for position, byte in code.bytes {
-    invariant if is_bare { symbols == symbols_of(code)[..position] }
+    spec seen = format.without_blanks(code.bytes[..position])
+
+    invariant symbols.size == seen.size
+    invariant every i in 0..seen.size {
+      format.is_symbol(seen[i]) and symbols[i] == format.value_of(seen[i])
+    }
+
+    invariant every i in 0..position { not format.is_stray(code[i]) }
+    invariant if symbols.size > 0 {
+      last_position < position
+        and format.is_symbol(code[last_position])
+        and every i in last_position + 1..position { format.is_blank(code[i]) }
+    }
 
     if byte is ' ' | '\t' | '\r' | '\n' { continue }
     symbol = alphabet.bytes.find(byte) else {
+      proof format.first_stray_is_whole(code, position)
       (character, _) = code.bytes.decode_char(position) else panic("only ASCII came before it")
       fail :stray_character(position, character)
     }
