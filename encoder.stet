@@ -3,6 +3,7 @@
 
 import cpu/simd512
 import ./alphabet { Symbol }
+import ./format
 import ./partial_block
 import ./spacing
 
@@ -13,9 +14,21 @@ const pair_shifts: [u16; 4] = [1, 4, 16, 64]
 // A symbol in each byte. The type says so because a mask or a guard would cost an instruction.
 type TwoSymbols = u16 where it % 256 < 32 and it / 256 < 32
 
+spec fn block_byte(front: [u8; 32], back: [u8; 16], at: Int) -> Int {
+  if 0 <= at < 30 { front[at] } else if 30 <= at < 40 { back[at - 24] } else { 0 }
+}
+
 // Regroups a block into symbols. It comes as its first thirty-two bytes and its last sixteen, which
 // overlap so that neither load reads past it.
 inline fn regroup(front: [u8; 32], back: [u8; 16]) -> [Symbol; 64] {
+  claim every k in 0..64 {
+    result[k] == format.five_bits(
+      block_byte(front, back, 5 * k / 8),
+      block_byte(front, back, 5 * k / 8 + 1),
+      5 * k % 8,
+    )
+  }
+
   var bytes = [u8(0); 64]
   for k in 0..32 { bytes[k] = front[k] }
   for k in 0..16 { bytes[32 + k] = back[k] }
@@ -50,6 +63,8 @@ inline fn regroup(front: [u8; 32], back: [u8; 16]) -> [Symbol; 64] {
 // The last block may end up to four bytes past the save, and those count as zeros.
 inline fn encode_block(save: [u8], at: Size, is_last: Bool) -> [Ascii; 64] {
   require if is_last { at + 36 <= save.size <= at + 40 } else { at + 40 <= save.size }
+  proved require at % 5 == 0
+  claim every k in 0..64 { result[k] == format.character_at(save, 8 * (at / 5) + k) }
 
   var front = [u8(0); 32], back = [u8(0); 16]
   for k in 0..32 { front[k] = save[at + k] }
@@ -65,13 +80,43 @@ inline fn encode_block(save: [u8], at: Size, is_last: Bool) -> [Ascii; 64] {
   characters
 }
 
+// Whether this is how the save's code starts, if the save is followed by zeros.
+spec fn is_written(code: [Ascii], save: [u8], is_spaced: Bool) -> Bool {
+  every i in 0..code.size {
+    code[i]
+      == if is_spaced { format.spaced_character_at(save, i) } else { format.character_at(save, i) }
+  }
+}
+
 inline fn append(edit code: List<Ascii>, characters: [Ascii; 64], is_spaced: Bool) {
+  claim code.size == old code.size + if is_spaced { 80 } else { 64 }
+  claim every i in 0..old code.size { code[i] == (old code)[i] }
+  claim every i in old code.size..code.size {
+    k = i - old code.size
+    code[i]
+      == if not is_spaced {
+        characters[k]
+      } else if k % 5 == 4 {
+        ' '
+      } else {
+        characters[k - k / 5]
+      }
+  }
+
   if is_spaced { code.extend(spacing.add(characters)) } else { code.extend(characters) }
 }
 
 // Each caller gets a copy in which `is_spaced` is a constant. The code is built by `extend`, since
 // zeroing a list to store into would take about as long as encoding.
 inline fn write(save: [u8], is_spaced: Bool) -> List<Ascii> {
+  claim is_written(result, save, is_spaced)
+  claim result.size
+    == if is_spaced {
+      spacing.spaced_size(format.code_size(save.size))
+    } else {
+      format.code_size(save.size)
+    }
+
   simd512.enable()
 
   // A unit is five bytes, which is the least that makes whole symbols. A block is eight units.
@@ -86,6 +131,8 @@ inline fn write(save: [u8], is_spaced: Bool) -> List<Ascii> {
     append(edit code, encode_block(padded, 0, false), is_spaced)
   } else {
     for unit in 0..last_unit by 8 {
+      invariant code.size == unit_size * unit and is_written(code, save, is_spaced)
+
       append(edit code, encode_block(save, 5 * unit, false), is_spaced)
     }
 

@@ -36,9 +36,27 @@ pub spec fn symbol_at(save: [u8], index: Int) -> Int {
 
 pub spec fn code_size(save_size: Int) -> Int { (8 * save_size + 4) / 5 }
 
+pub spec fn character_at(save: [u8], index: Int) -> u8 {
+  require index >= 0
+
+  alphabet[symbol_at(save, index)]
+}
+
 pub spec fn is_code_of(code: [u8], save: [u8]) -> Bool {
-  code.size == code_size(save.size)
-    and every i in 0..code.size { code[i] == alphabet[symbol_at(save, i)] }
+  code.size == code_size(save.size) and every i in 0..code.size { code[i] == character_at(save, i) }
+}
+
+// A spaced code has a space after every fourth character, but none at its end.
+pub spec fn spaced_character_at(save: [u8], position: Int) -> u8 {
+  require position >= 0
+
+  if position % 5 == 4 { ' ' } else { character_at(save, position - position / 5) }
+}
+
+pub spec fn is_spaced_code_of(spaced: [u8], save: [u8]) -> Bool {
+  spaced.size - spaced.size / 5 == code_size(save.size)
+    and (spaced.size == 0 or spaced.size % 5 != 0)
+    and every i in 0..spaced.size { spaced[i] == spaced_character_at(save, i) }
 }
 
 // Reading goes the other way. The laws in proved.stet show that it undoes writing.

@@ -11,6 +11,9 @@ const slides: [u8; 32] = row.tabulate(k => if k < 16 { u8(k) } else { past_end }
 // Returns the sixteen bytes at `at`, with zeros for those that are past the end of the input.
 pub inline fn load_end(input: [u8], at: Size) -> [u8; 16] {
   require 16 <= input.size, at <= input.size <= at + 16
+  claim every k in 0..16 {
+    result[k] == if at + k < input.size { input[at + k] } else { 0 }
+  }
 
   var last = [u8(0); 16], places = [u8(0); 16]
   for k in 0..16 { last[k] = input[input.size - 16 + k] }
@@ -21,6 +24,9 @@ pub inline fn load_end(input: [u8], at: Size) -> [u8; 16] {
 // The same, with the lanes of `fill` in place of those zeros.
 pub inline fn load_end_filled(input: [u8], at: Size, fill: [u8; 16]) -> [u8; 16] {
   require 16 <= input.size, at <= input.size <= at + 16
+  claim every k in 0..16 {
+    result[k] == if at + k < input.size { input[at + k] } else { fill[k] }
+  }
 
   var end = load_end(input, at)
   for k in 0..16 {

@@ -26,6 +26,10 @@ pub inline fn spaced_size(symbols: Size) -> Int { symbols + max(symbols - 1, 0) 
 
 // Puts a space after each group. The short row is first because that takes a cheaper shuffle.
 pub inline fn add(characters: [Ascii; 64]) -> [Ascii; 80] {
+  claim every k in 0..80 {
+    result[k] == if k % 5 == 4 { ' ' } else { characters[k - k / 5] }
+  }
+
   var front = [Ascii(0); 16], back = [Ascii(0); 64]
   for k in 0..16 {
     front[k] = if k % 5 == 4 { ' ' } else { characters[k - k / 5] }

@@ -8,6 +8,7 @@ must only panic explicitly
 import ./alphabet as letters
 import ./decoder
 import ./encoder
+import ./format
 import ./plain
 import ./problem
 
@@ -18,13 +19,18 @@ pub const alphabet: Str = letters.characters
 
 // Returns the code for a save of any length, with eight characters for every five bytes.
 pub fn encode(save: [u8]) -> Text {
-  tested claim same as plain.encode
+  claim format.is_code_of(result, save)
+  claim same as plain.encode
 
   Text.of(encoder.encode(save))
 }
 
 // Returns the same code in groups of four characters, for a player to copy.
-pub fn encode_spaced(save: [u8]) -> Text { Text.of(encoder.encode_spaced(save)) }
+pub fn encode_spaced(save: [u8]) -> Text {
+  claim format.is_spaced_code_of(result, save)
+
+  Text.of(encoder.encode_spaced(save))
+}
 
 // Returns the save that a code stands for. Spaces, tabs and line breaks are skipped anywhere.
 // Lower case is refused, since a "g" or a "q" may well be a badly written 9.
