@@ -3,6 +3,7 @@
 
 import cpu/simd512
 import ./alphabet
+import ./format
 import ./partial_block
 import ./problem { Problem }
 import ./row
@@ -20,6 +21,13 @@ const pair_weights: [i16; 4] = [1 << 14, 1 << 4, 1 << 10, 1]
 const byte_places = [2, 1, 0, 5, 4]
 
 inline fn regroup(symbols: [u8; 64]) -> [u8; 40] {
+  proved require every k in 0..64 { symbols[k] < 32 }
+  claim every k in 0..40 {
+    at = 8 * k / 5
+    result[k]
+      == format.eight_bits(symbols[at], symbols[at + 1], symbols.get(at + 2) else 0, 8 * k % 5)
+  }
+
   var weights = [i8(0); 64]
   for k in 0..64 { weights[k] = symbol_weights[k % 2] }
   pairs = simd512.mul_add_pairs_u8x64(symbols, weights)
@@ -46,10 +54,20 @@ inline fn regroup(symbols: [u8; 64]) -> [u8; 40] {
 // Returns none if any character isn't in the alphabet, or `bad_gaps` has a bit set. Those share one
 // test, since each branch that waits for a vector slows the whole loop.
 inline fn decode_block(characters: [u8; 64], bad_gaps: u64) -> [u8; 40]? {
+  claim (result is not none)
+    == (bad_gaps == 0 and every k in 0..64 { format.is_symbol(characters[k]) })
+  claim if result is some(bytes) {
+    every k in 0..40 { bytes[k] == format.byte_at(characters, k) }
+  }
+
   if (alphabet.strays_in(characters) | bad_gaps) != 0 { return none }
 
   var symbols = [u8(0); 64]
   for k in 0..64 { symbols[k] = alphabet.symbol_of(characters[k]) }
+  prove every k in 0..64 { symbols[k] == format.value_of(characters[k]) } by {
+    format.characters_differ(symbols[k])
+  }
+
   regroup(symbols)
 }
 

@@ -138,3 +138,17 @@ pub proof fn first_stray_is_whole(typed: [u8], position: Int) {
 
   if position > 0 { prove typed[position - 1] < 128 }
 }
+
+pub proof fn blanks_go_in_parts(typed: [u8], cut: Int) {
+  require 0 <= cut <= typed.size
+  claim without_blanks(typed) == without_blanks(typed[..cut]) + without_blanks(typed[cut..])
+
+  prove typed == typed[..cut] + typed[cut..]
+}
+
+pub proof fn characters_differ(symbol: Int) {
+  require 0 <= symbol < 32
+
+  claim value_of(alphabet[symbol]) == symbol by { cases symbol }
+  claim not is_blank(alphabet[symbol]) by { cases symbol }
+}

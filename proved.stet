@@ -22,19 +22,12 @@ proof fn reading_undoes_writing(code: [u8], save: [u8]) {
       and not format.is_blank(code[i])
       and format.value_of(code[i]) == symbol_at(save, i)
   } by {
-    characters_differ(symbol_at(save, i))
+    format.characters_differ(symbol_at(save, i))
   }
 
   prove every i in 0..save.size + 1 { byte_at(code, i) == byte_or_zero(save, i) } by {
     byte_comes_back(save, code, i)
   }
-}
-
-proof fn characters_differ(symbol: Int) {
-  require 0 <= symbol < 32
-
-  claim format.value_of(format.alphabet[symbol]) == symbol by { cases symbol }
-  claim not format.is_blank(format.alphabet[symbol]) by { cases symbol }
 }
 
 // A byte lies in at most three symbols, and where it starts in them repeats every five bytes.

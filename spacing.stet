@@ -5,6 +5,7 @@ import masks
 import cpu/filters
 import cpu/simd
 import cpu/simd512
+import ./format
 import ./row
 
 const blanks = " \t\r\n"
@@ -17,6 +18,8 @@ const blanks_by_low_bits: [u8; 64] =
 
 // Returns a bit for each character that isn't a blank.
 inline fn not_blank(characters: [u8; 64]) -> u64 {
+  claim every k in 0..64 { has_bit(result, k) == not format.is_blank(characters[k]) }
+
   candidates = simd.shuffle_u8x64(blanks_by_low_bits, characters)
   masks.bitmask_x64(k => characters[k] != candidates[k])
 }
@@ -51,8 +54,17 @@ inline fn widen(back: [u8; 16]) -> [u8; 64] {
   wide
 }
 
+// The eighty characters of a spaced block, which is loaded in two parts.
+pub spec fn joined_at(front: [u8; 64], back: [u8; 16], at: Int) -> u8 {
+  require 0 <= at < 80
+
+  if at < 64 { front[at] } else { back[at - 64] }
+}
+
 // Undoes `add` for the eighty characters of `front` and `back`.
 pub inline fn drop_gaps(front: [u8; 64], back: [u8; 16]) -> [u8; 64] {
+  claim every k in 0..64 { result[k] == joined_at(front, back, k + k / 4) }
+
   rest = widen(back)
   var characters = [u8(0); 64]
   for k in 0..64 {
@@ -67,6 +79,9 @@ const gap_lanes = masks.bitmask_x64(k => k % 5 == 4 or (k % 5 == 0 and k < 16))
 
 // Returns a bit for each character that `drop_gaps` drops and that isn't a blank.
 pub inline fn bad_gaps(front: [u8; 64], back: [u8; 16]) -> u64 {
+  claim (result == 0)
+    == every group in 0..16 { format.is_blank(joined_at(front, back, 5 * group + 4)) }
+
   rest = widen(back)
   var gaps = [u8(0); 64]
   for k in 0..64 {
@@ -80,25 +95,51 @@ pub inline fn bad_gaps(front: [u8; 64], back: [u8; 16]) -> u64 {
 // returns where they end.
 inline fn squeeze(characters: [u8; 64], skipped: Size, edit kept: [u8], to: Size) -> Size {
   require skipped < 64, to + 64 <= kept.size
+  claim to <= result <= to + 64 - skipped and kept.size == old kept.size
+  claim kept[..result] == (old kept)[..to] + format.without_blanks(characters[skipped..])
 
   keep = (not_blank(characters) >> skipped) << skipped
+  proof selects_all_but_blanks(characters, keep, skipped, 64)
   filters.append_selected_u8(characters, keep, edit kept, to)
+}
+
+proof fn selects_all_but_blanks(characters: [u8], keep: u64, skipped: Int, lanes: Int) {
+  require characters.size == 64, 0 <= skipped < 64, 0 <= lanes <= 64
+  require every k in 0..64 {
+    has_bit(keep, k) == (k >= skipped and not format.is_blank(characters[k]))
+  }
+
+  decreases lanes
+  claim filters.selected(characters, keep, lanes)
+    == format.without_blanks(characters[min(skipped, lanes)..lanes])
+
+  if lanes > 0 { selects_all_but_blanks(characters, keep, skipped, lanes - 1) }
 }
 
 // Returns the code with no blanks, wherever they were.
 pub simd fn remove(code: [u8]) -> List<u8> {
+  claim result == format.without_blanks(code)
+
   simd512.enable()
   var kept = List.filled(code.size + 64, u8(0)), size: Size = 0
   if code.size < 64 {
     var padded = [u8(' '); 64]
     padded[..code.size].copy_from(code)
+    prove padded[..code.size] == code
+    prove format.without_blanks(padded[code.size..]).size == 0
+    proof format.blanks_go_in_parts(padded, code.size)
     size = squeeze(padded, 0, edit kept, 0)
   } else {
     // The last block ends with the code, and skips what it shares with the one before.
     for next in 0..code.size by 64 {
+      invariant size <= next and kept.size == code.size + 64
+      invariant kept[..size] == format.without_blanks(code[..next])
+
       at = min(next, code.size - 64)
       var block = [u8(0); 64]
       for k in 0..64 { block[k] = code[at + k] }
+      prove block[next - at..] == code[next..at + 64]
+      proof format.blanks_go_in_parts(code[..at + 64], next)
       size = squeeze(block, next - at, edit kept, size)
     }
   }
