@@ -4,6 +4,7 @@
 import cpu/simd512
 import ./alphabet
 import ./format
+import ./layout
 import ./partial_block
 import ./problem { Problem }
 import ./row
@@ -80,6 +81,8 @@ inline fn decode_spaced(front: [u8; 64], back: [u8; 16]) -> [u8; 40]? {
 // The last block may end up to seven characters past the code, and those count as zeros.
 inline fn read_bare_block(code: [u8], at: Size, is_last: Bool) -> [u8; 40]? {
   require if is_last { at + 56 < code.size <= at + 64 } else { at + 64 <= code.size }
+  proved require at % 8 == 0
+  claim layout.is_block_of(result, code, at / 8, false)
 
   var characters = [u8(0); 64]
   if is_last {
@@ -91,6 +94,7 @@ inline fn read_bare_block(code: [u8], at: Size, is_last: Bool) -> [u8; 40]? {
     for k in 0..64 { characters[k] = code[at + k] }
   }
 
+  proof layout.block_has_its_bytes(characters, code, at / 8, false)
   decode_bare(characters)
 }
 
@@ -101,6 +105,8 @@ const back_fill: [u8; 16] = row.tabulate(k => if k % 5 == 0 { ' ' } else { zero 
 // The same for a spaced code, whose last block may end up to nine characters past it.
 inline fn read_spaced_block(code: [u8], at: Size, is_last: Bool) -> [u8; 40]? {
   require if is_last { at + 70 < code.size <= at + 80 } else { at + 80 <= code.size }
+  proved require at % 10 == 0
+  claim layout.is_block_of(result, code, at / 10, true)
 
   var front = [u8(0); 64], back = [u8(0); 16]
   for k in 0..64 { front[k] = code[at + k] }
@@ -110,6 +116,8 @@ inline fn read_spaced_block(code: [u8], at: Size, is_last: Bool) -> [u8; 40]? {
     for k in 0..16 { back[k] = code[at + 64 + k] }
   }
 
+  proof layout.spaced_block_is_covered(front, back, code, at / 10)
+  proof layout.block_has_its_bytes(spacing.drop_gaps(front, back), code, at / 10, true)
   decode_spaced(front, back)
 }
 
@@ -124,12 +132,18 @@ inline fn read_block(code: [u8], unit: Size, is_spaced: Bool, is_last: Bool) -> 
 // A code that's shorter than a block is filled up with zeros.
 inline fn read_short_block(code: [u8], is_spaced: Bool) -> [u8; 40]? {
   require code.size < (if is_spaced { 80 } else { 64 })
+  claim layout.is_block_of(result, code, 0, is_spaced)
 
   var front = if is_spaced { front_fill } else { [zero; 64] }
   front[..min(code.size, 64)].copy_from(code.first_items(64))
-  if not is_spaced { return decode_bare(front) }
+  if not is_spaced {
+    proof layout.block_has_its_bytes(front, code, 0, false)
+    return decode_bare(front)
+  }
 
   back = if code.size > 64 { partial_block.load_end_filled(code, 64, back_fill) } else { back_fill }
+  proof layout.spaced_block_is_covered(front, back, code, 0)
+  proof layout.block_has_its_bytes(spacing.drop_gaps(front, back), code, 0, true)
   decode_spaced(front, back)
 }
 
