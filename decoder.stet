@@ -153,6 +153,13 @@ inline fn is_possible_length(symbols: Size) -> Bool { 5 * symbols % 8 < 5 }
 // Returns the save, or none if the code isn't laid out as `is_spaced` says, or is no save's code.
 // Each caller gets a copy in which `is_spaced` is a constant.
 inline fn read_as(code: [u8], is_spaced: Bool) -> List<u8>? {
+  spec bare = layout.without_gaps(code, is_spaced)
+  claim (result is not none)
+    == (layout.is_laid_out(code, 0, code.size, is_spaced)
+      and format.has_possible_length(bare)
+      and format.has_possible_ending(bare))
+  claim if result is some(save) { format.is_save_of(save, bare) }
+
   simd512.enable()
   symbols: Size = if is_spaced { code.size - code.size / 5 } else { code.size }
   if not is_possible_length(symbols) { return none }
@@ -165,17 +172,25 @@ inline fn read_as(code: [u8], is_spaced: Bool) -> List<u8>? {
   if symbols < 64 {
     save.extend(try read_short_block(code, is_spaced))
   } else {
-    for unit in 0..last_unit by 8 { save.extend(try read_block(code, unit, is_spaced, false)) }
+    for unit in 0..last_unit by 8 {
+      invariant layout.is_read_up_to(save, code, unit, is_spaced)
+
+      save.extend(try read_block(code, unit, is_spaced, false))
+    }
 
     // The last block ends with the code's last unit, so it usually overlaps the one before.
     save.truncate(5 * last_unit)
+    prove layout.is_read_up_to(save, code, last_unit, is_spaced)
     save.extend(try read_block(code, last_unit, is_spaced, true))
   }
+
+  prove layout.is_read_up_to(save, code, last_unit + 8, is_spaced)
 
   // The byte after the save has the bits that filled up the last symbol, which have to be zeros.
   // There may be no such bits, but pushing a byte costs less than a branch on the code's length.
   size = 5 * symbols / 8
   save.push(0)
+  prove save[size] == format.byte_at(bare, size)
   if save[size] != 0 { return none }
   save.truncate(size)
   save
@@ -189,8 +204,14 @@ const allowed = ascii_set_where(character => alphabet.has(character) or spacing.
 // Says what's wrong with a code that couldn't be read, which has this many characters that aren't
 // spacing.
 fn diagnose(code: Str, symbols: Size) -> Problem {
+  proved require symbols == format.without_blanks(code).size
+  proved require not format.is_code(format.without_blanks(code))
+  claim never panics
+  claim format.is_problem_of(result, code)
+
   position = code.bytes.skip(0, allowed)
   if position < code.size {
+    proof format.first_stray_is_whole(code, position)
     (character, _) = code.bytes.decode_char(position) else panic("only ASCII came before it")
     return :stray_character(position, character)
   }
@@ -200,10 +221,17 @@ fn diagnose(code: Str, symbols: Size) -> Problem {
 }
 
 pub fn decode(code: Str) -> List<u8> fails Problem {
+  claim succeeds == format.is_code(format.without_blanks(code))
+  claim if succeeds { format.is_save_of(result, format.without_blanks(code)) }
+  claim if fails problem { format.is_problem_of(problem, code) }
+
   // A code with no spacing, or with one blank after each group, is read where it lies.
   is_spaced = code.size > 4 and spacing.has(code[4])
   in_place = if is_spaced { read_spaced(code) } else { read_bare(code) }
-  if take in_place is some(save) { return save }
+  if take in_place is some(save) {
+    proof layout.gaps_are_the_blanks(code, is_spaced)
+    return save
+  }
 
   symbols = spacing.remove(code)
   read_bare(symbols) else fail diagnose(code, symbols.size)

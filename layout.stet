@@ -110,3 +110,30 @@ pub proof fn spaced_block_is_covered(front: [u8; 64], back: [u8; 16], code: [u8]
     prove has_symbols
   }
 }
+
+// Whether these are the bytes of the code's first units, which are all laid out as they should be.
+pub spec fn is_read_up_to(save: [u8], code: [u8], units: Int, is_spaced: Bool) -> Bool {
+  save.size == 5 * units
+    and is_laid_out(code, 0, unit_start(units, is_spaced), is_spaced)
+    and every i in 0..save.size { save[i] == byte_at(without_gaps(code, is_spaced), i) }
+}
+
+// In a code that's laid out, dropping the gaps is the same as skipping the blanks.
+pub proof fn gaps_are_the_blanks(code: [u8], is_spaced: Bool) {
+  require is_laid_out(code, 0, code.size, is_spaced)
+  decreases code.size
+  claim format.without_blanks(code) == without_gaps(code, is_spaced)
+
+  if code.size > 0 {
+    last = code.size - 1
+    prove every at in 0..last {
+      padded_at(code[..last], at, is_spaced) == padded_at(code, at, is_spaced)
+    }
+
+    gaps_are_the_blanks(code[..last], is_spaced)
+    prove is_blank(padded_at(code, last, is_spaced)) == (is_spaced and last % 5 == 4)
+    prove without_gaps(code, is_spaced)
+      == without_gaps(code[..last], is_spaced)
+        + if is_blank(code[last]) { [] } else { [code[last]] }
+  }
+}

@@ -8,6 +8,8 @@ pub type Problem =
 // The messages are for players, who count from 1.
 pub Problem is Shown {
   fn text(self) -> Text {
+    claim never panics
+
     match self {
       :stray_character(position, character) =>
         "character {position + 1}, {describe(character)}, doesn't belong in a code"

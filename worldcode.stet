@@ -19,6 +19,7 @@ pub const alphabet: Str = letters.characters
 
 // Returns the code for a save of any length, with eight characters for every five bytes.
 pub fn encode(save: [u8]) -> Text {
+  claim never panics
   claim format.is_code_of(result, save)
   claim same as plain.encode
 
@@ -27,6 +28,7 @@ pub fn encode(save: [u8]) -> Text {
 
 // Returns the same code in groups of four characters, for a player to copy.
 pub fn encode_spaced(save: [u8]) -> Text {
+  claim never panics
   claim format.is_spaced_code_of(result, save)
 
   Text.of(encoder.encode_spaced(save))
@@ -35,7 +37,15 @@ pub fn encode_spaced(save: [u8]) -> Text {
 // Returns the save that a code stands for. Spaces, tabs and line breaks are skipped anywhere.
 // Lower case is refused, since a "g" or a "q" may well be a badly written 9.
 pub fn decode(code: Str) -> List<u8> fails Problem {
-  tested claim same as plain.decode
+  // Nothing that's typed can crash or hang the game.
+  claim never panics
+  claim terminates
+
+  // Every code is read, whatever its blanks, and anything else gets the problem that describes it.
+  claim succeeds == format.is_code(format.without_blanks(code))
+  claim if succeeds { format.is_save_of(result, format.without_blanks(code)) }
+  claim if fails problem { format.is_problem_of(problem, code) }
+  claim same as plain.decode
 
   decoder.decode(code)
 }
