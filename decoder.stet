@@ -5,6 +5,7 @@ import cpu/simd512
 import ./alphabet
 import ./format
 import ./layout
+import ./lemmas
 import ./partial_block
 import ./problem { Problem }
 import ./row
@@ -66,7 +67,7 @@ inline fn decode_block(characters: [u8; 64], bad_gaps: u64) -> [u8; 40]? {
   var symbols = [u8(0); 64]
   for k in 0..64 { symbols[k] = alphabet.symbol_of(characters[k]) }
   prove every k in 0..64 { symbols[k] == format.value_of(characters[k]) } by {
-    format.characters_differ(symbols[k])
+    lemmas.characters_differ(symbols[k])
   }
 
   regroup(symbols)
@@ -211,7 +212,7 @@ fn diagnose(code: Str, symbols: Size) -> Problem {
 
   position = code.bytes.skip(0, allowed)
   if position < code.size {
-    proof format.first_stray_is_whole(code, position)
+    proof lemmas.first_stray_is_whole(code, position)
     (character, _) = code.bytes.decode_char(position) else panic("only ASCII came before it")
     return :stray_character(position, character)
   }

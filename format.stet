@@ -129,26 +129,3 @@ pub spec fn is_problem_of(problem: Problem, typed: [u8]) -> Bool {
       and every i in position + 1..typed.size { is_blank(typed[i]) }
   }
 }
-
-// A stray may take several bytes. Only ASCII comes before the first, so it starts a character.
-pub proof fn first_stray_is_whole(typed: [u8], position: Int) {
-  require is_utf8(typed), 0 <= position < typed.size
-  require every i in 0..position { not is_stray(typed[i]) }
-  claim utf8_whole(typed, position)
-
-  if position > 0 { prove typed[position - 1] < 128 }
-}
-
-pub proof fn blanks_go_in_parts(typed: [u8], cut: Int) {
-  require 0 <= cut <= typed.size
-  claim without_blanks(typed) == without_blanks(typed[..cut]) + without_blanks(typed[cut..])
-
-  prove typed == typed[..cut] + typed[cut..]
-}
-
-pub proof fn characters_differ(symbol: Int) {
-  require 0 <= symbol < 32
-
-  claim value_of(alphabet[symbol]) == symbol by { cases symbol }
-  claim not is_blank(alphabet[symbol]) by { cases symbol }
-}

@@ -2,6 +2,7 @@
 // compared with this, so the two must share no helper or constant.
 
 import ./format
+import ./lemmas
 import ./problem { Problem }
 
 pub const alphabet = "#%3479=?@ABCDEFGHJKLMNPQRSTVWXYZ"
@@ -67,7 +68,7 @@ pub fn decode(code: Str) -> List<u8> fails Problem {
 
     if byte is ' ' | '\t' | '\r' | '\n' { continue }
     symbol = alphabet.bytes.find(byte) else {
-      proof format.first_stray_is_whole(code, position)
+      proof lemmas.first_stray_is_whole(code, position)
       (character, _) = code.bytes.decode_char(position) else panic("only ASCII came before it")
       fail :stray_character(position, character)
     }

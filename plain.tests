@@ -1,5 +1,3 @@
-import ./proved
-
 test "codes worked by hand" {
   expect encode([]) == ""
   expect encode([0x00]) == "##"
@@ -37,9 +35,7 @@ test "no two characters of the alphabet look alike" {
   expect lookalikes.bytes.count(character => alphabet.has(character)) <= 1
 }
 
-test "decoding undoes encoding" (save: List<u8>) {
-  expect proved.decoding_gives_back_the_save(save)
-}
+test "decoding undoes encoding" (save: List<u8>) { expect decode(encode(save)) == save }
 
 test "spacing is skipped, but counts toward a position" {
   expect decode(" %347\t9=\r\n?@ ") == [0x08, 0x86, 0x42, 0x98, 0xe8]

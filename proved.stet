@@ -1,44 +1,42 @@
-// The format's round trip, proved of the plain version that the package is tested against.
+// The rules of NOTES.md, as laws about the calls that a game makes. They're worded without the
+// arithmetic in format.stet, so a slip there that the code shared would still break one.
 
-import ./format {
-  byte_at, byte_or_zero, is_code, is_code_of, is_save_of, symbol_at, value_or_zero, without_blanks,
-}
-import ./plain
+import ./format { is_blank, without_blanks }
+import ./lemmas
+import ./worldcode { alphabet, decode, encode, encode_spaced }
 
+// Rule 1: decoding a code gives back exactly its save, whether it's bare or spaced.
 pub fn decoding_gives_back_the_save(save: [u8]) -> Bool {
   claim succeeds and result
 
-  code = plain.encode(save)
-  proof reading_undoes_writing(code, save)
-  plain.decode(code) == save
+  (bare, spaced) = (encode(save), encode_spaced(save))
+  proof lemmas.reading_undoes_writing(bare, save)
+  proof lemmas.spacing_adds_only_blanks(spaced, bare, save)
+  decode(bare) == save and decode(spaced) == save
 }
 
-proof fn reading_undoes_writing(code: [u8], save: [u8]) {
-  require is_code_of(code, save)
-  claim without_blanks(code) == code and is_code(code) and is_save_of(save, code)
-
-  prove every i in 0..code.size {
-    format.is_symbol(code[i])
-      and not format.is_blank(code[i])
-      and format.value_of(code[i]) == symbol_at(save, i)
-  } by {
-    format.characters_differ(symbol_at(save, i))
+// Rule 3: a code has only the alphabet's characters, and a spaced one adds only spaces.
+pub proof fn codes_keep_to_the_alphabet(save: [u8]) {
+  claim every character in encode(save).bytes { alphabet.bytes.has(character) }
+  claim every character in encode_spaced(save).bytes {
+    character == ' ' or alphabet.bytes.has(character)
   }
 
-  prove every i in 0..save.size + 1 { byte_at(code, i) == byte_or_zero(save, i) } by {
-    byte_comes_back(save, code, i)
-  }
+  claim without_blanks(encode_spaced(save)) == encode(save)
+
+  lemmas.spacing_adds_only_blanks(encode_spaced(save), encode(save), save)
 }
 
-// A byte lies in at most three symbols, and where it starts in them repeats every five bytes.
-proof fn byte_comes_back(save: [u8], code: [u8], at: Int) {
-  require 0 <= at <= save.size, code.size == format.code_size(save.size)
-  require every i in 0..code.size { format.value_of(code[i]) == symbol_at(save, i) }
+// Rule 5: two texts that differ only in their blanks are both refused, or read as the same save.
+pub proof fn blanks_change_nothing(one: Str, other: Str) {
+  require without_blanks(one) == without_blanks(other)
+  claim (decode(one) succeeds) == (decode(other) succeeds)
+  claim if decode(one) returns save { decode(other) == save }
+}
 
-  claim byte_at(code, at) == byte_or_zero(save, at) by { cases at % 5 }
-
-  first = 8 * at / 5
-  prove value_or_zero(code, first) == symbol_at(save, first)
-  prove value_or_zero(code, first + 1) == symbol_at(save, first + 1)
-  prove value_or_zero(code, first + 2) == symbol_at(save, first + 2)
+// Rule 5: apart from blanks, the only text that's read as a save is that save's code.
+pub proof fn a_save_has_one_code(typed: Str) {
+  claim if decode(typed) returns save { without_blanks(typed) == encode(save) } by {
+    lemmas.writing_undoes_reading(without_blanks(typed), decode(typed))
+  }
 }

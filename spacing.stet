@@ -6,6 +6,7 @@ import cpu/filters
 import cpu/simd
 import cpu/simd512
 import ./format
+import ./lemmas
 import ./row
 
 const blanks = " \t\r\n"
@@ -127,7 +128,7 @@ pub simd fn remove(code: [u8]) -> List<u8> {
     padded[..code.size].copy_from(code)
     prove padded[..code.size] == code
     prove format.without_blanks(padded[code.size..]).size == 0
-    proof format.blanks_go_in_parts(padded, code.size)
+    proof lemmas.blanks_go_in_parts(padded, code.size)
     size = squeeze(padded, 0, edit kept, 0)
   } else {
     // The last block ends with the code, and skips what it shares with the one before.
@@ -139,7 +140,7 @@ pub simd fn remove(code: [u8]) -> List<u8> {
       var block = [u8(0); 64]
       for k in 0..64 { block[k] = code[at + k] }
       prove block[next - at..] == code[next..at + 64]
-      proof format.blanks_go_in_parts(code[..at + 64], next)
+      proof lemmas.blanks_go_in_parts(code[..at + 64], next)
       size = squeeze(block, next - at, edit kept, size)
     }
   }

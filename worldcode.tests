@@ -1,5 +1,6 @@
 import codec
 import random
+import ./proved
 
 test "a known save has a known code" {
   expect encode([]) == ""
@@ -27,7 +28,9 @@ test "each bit of a whole and a partial block lands where the plain encoder puts
   }
 }
 
-test "decoding gives back the save" (save: List<u8>) { expect decode(encode(save)) == save }
+test "decoding gives back the save" (save: List<u8>) {
+  expect proved.decoding_gives_back_the_save(save)
+}
 
 test "decoding gives back a save of each length up to five blocks" (seed: u32) {
   var rng = random.new(seed)
