@@ -124,3 +124,36 @@ pub proof fn spacing_adds_only_blanks(spaced: [u8], bare: [u8], save: [u8]) {
   layout.gaps_are_the_blanks(spaced, true)
   prove layout.without_gaps(spaced, true) == bare
 }
+
+// Fewer than five bits are left over, so they all lie in the last symbol.
+pub proof fn the_last_symbol_decides_the_ending(one: [u8], other: [u8]) {
+  require one.size == other.size > 0, one[one.size - 1] == other[other.size - 1]
+  require format.has_possible_length(one)
+  claim format.has_possible_ending(one) == format.has_possible_ending(other)
+
+  prove 8 * format.save_size(one.size) / 5 >= one.size - 1
+}
+
+pub proof fn is_the_first_stray(typed: [u8], before: [u8], stray: Int, after: [u8]) {
+  require 0 <= stray < 0x11_0000, stray < 0xd800 or stray > 0xdfff
+  require typed == before + utf8_of(stray) + after
+  require format.has_no_stray(before), stray >= 128 or is_stray(u8(stray))
+  claim before.size < typed.size and is_stray(typed[before.size])
+  claim every i in 0..before.size { not is_stray(typed[i]) }
+  claim utf8_whole(typed, before.size) and utf8_point(typed, before.size) == stray
+  claim not is_code(without_blanks(typed))
+
+  utf8_one(stray)
+  prove utf8_whole(utf8_of(stray), 0) and utf8_point(utf8_of(stray), 0) == stray
+  prove every i in 0..utf8_of(stray).size { typed[before.size + i] == utf8_of(stray)[i] }
+}
+
+pub proof fn characters_are_bytes(typed: [u8]) {
+  require format.has_no_stray(typed)
+  decreases typed.size
+  claim typed.char_count() == typed.size
+
+  prove every character in typed { character < 128 }
+
+  if typed.size > 0 { characters_are_bytes(typed[..typed.size - 1]) }
+}

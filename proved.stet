@@ -1,7 +1,7 @@
 // The rules of NOTES.md, as laws about the calls that a game makes. They're worded without the
 // arithmetic in format.stet, so a slip there that the code shared would still break one.
 
-import ./format { is_blank, without_blanks }
+import ./format { without_blanks }
 import ./lemmas
 import ./worldcode { alphabet, decode, encode, encode_spaced }
 
@@ -38,5 +38,51 @@ pub proof fn blanks_change_nothing(one: Str, other: Str) {
 pub proof fn a_save_has_one_code(typed: Str) {
   claim if decode(typed) returns save { without_blanks(typed) == encode(save) } by {
     lemmas.writing_undoes_reading(without_blanks(typed), decode(typed))
+  }
+}
+
+// Rule 4: whatever follows the first character that doesn't belong, no save is read, and the
+// problem names that character and counts the ones before it.
+pub fn a_stray_is_named(before: Str, stray: Char, after: Str) -> Bool {
+  proved require format.has_no_stray(before)
+  proved require Int(stray) >= 128 or format.is_stray(u8(Int(stray)))
+  claim result
+
+  typed = "{before}{stray}{after}"
+  prove typed.bytes == before.bytes + utf8_of(Int(stray)) + after.bytes
+  proof lemmas.is_the_first_stray(typed, before, Int(stray), after)
+  proof lemmas.characters_are_bytes(before)
+  _ = decode(typed) catch problem {
+    prove problem is :stray_character(position, _) and position == before.size
+    return problem == :stray_character(before.char_count(), stray)
+  }
+
+  false
+}
+
+// A player is only told that the length is wrong if no save's code has that length.
+pub proof fn a_wrong_length_is_wrong(typed: Str, save: [u8]) {
+  claim if decode(typed) fails :wrong_length(symbols) {
+    symbols == without_blanks(typed).size and encode(save).size != symbols
+  }
+}
+
+// A player is only told that the ending is wrong if no code of that length ends that way.
+pub proof fn a_wrong_ending_is_wrong(typed: Str, save: [u8]) {
+  spec code = encode(save)
+  claim if decode(typed) fails :wrong_ending(position) and code.size == without_blanks(typed).size {
+    code[code.size - 1] != typed[position]
+  }
+
+  lemmas.reading_undoes_writing(code, save)
+  if decode(typed) fails :wrong_ending(position) and code.size == without_blanks(typed).size {
+    bare = without_blanks(typed)
+    lemmas.blanks_go_in_parts(typed, position + 1)
+    prove without_blanks(typed[position + 1..]).size == 0
+    lemmas.blanks_go_in_parts(typed[..position + 1], position)
+    prove bare.size > 0 and bare[bare.size - 1] == typed[position]
+    if code[code.size - 1] == typed[position] {
+      lemmas.the_last_symbol_decides_the_ending(bare, code)
+    }
   }
 }
