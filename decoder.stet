@@ -66,10 +66,7 @@ inline fn decode_block(characters: [u8; 64], bad_gaps: u64) -> [u8; 40]? {
 
   var symbols = [u8(0); 64]
   for k in 0..64 { symbols[k] = alphabet.symbol_of(characters[k]) }
-  prove every k in 0..64 { symbols[k] == format.value_of(characters[k]) } by {
-    lemmas.characters_differ(symbols[k])
-  }
-
+  prove every k in 0..64 { symbols[k] == format.value_of(characters[k]) }
   regroup(symbols)
 }
 
@@ -181,17 +178,16 @@ inline fn read_as(code: [u8], is_spaced: Bool) -> List<u8>? {
 
     // The last block ends with the code's last unit, so it usually overlaps the one before.
     save.truncate(5 * last_unit)
-    prove layout.is_read_up_to(save, code, last_unit, is_spaced)
     save.extend(try read_block(code, last_unit, is_spaced, true))
   }
 
+  // The blocks cover all of the code, and the zeros that fill up the last one.
   prove layout.is_read_up_to(save, code, last_unit + 8, is_spaced)
 
   // The byte after the save has the bits that filled up the last symbol, which have to be zeros.
   // There may be no such bits, but pushing a byte costs less than a branch on the code's length.
   size = 5 * symbols / 8
   save.push(0)
-  prove save[size] == format.byte_at(bare, size)
   if save[size] != 0 { return none }
   save.truncate(size)
   save

@@ -14,6 +14,7 @@ const pair_shifts: [u16; 4] = [1, 4, 16, 64]
 // A symbol in each byte. The type says so because a mask or a guard would cost an instruction.
 type TwoSymbols = u16 where it % 256 < 32 and it / 256 < 32
 
+// A byte of the block that `front` and `back` were loaded from.
 spec fn block_byte(front: [u8; 32], back: [u8; 16], at: Int) -> Int {
   if 0 <= at < 30 { front[at] } else if 30 <= at < 40 { back[at - 24] } else { 0 }
 }

@@ -34,6 +34,7 @@ pub spec fn symbol_at(save: [u8], index: Int) -> Int {
   five_bits(byte_or_zero(save, bit / 8), byte_or_zero(save, bit / 8 + 1), bit % 8)
 }
 
+// A code has as few symbols as will hold the save's bits.
 pub spec fn code_size(save_size: Int) -> Int { (8 * save_size + 4) / 5 }
 
 pub spec fn character_at(save: [u8], index: Int) -> u8 {
@@ -96,6 +97,7 @@ pub spec fn has_possible_length(code: [u8]) -> Bool { code_size(save_size(code.s
 // The bits after the last whole byte are the zeros that filled up the last symbol.
 pub spec fn has_possible_ending(code: [u8]) -> Bool { byte_at(code, save_size(code.size)) == 0 }
 
+// Whether this, which has no blanks, is the code of some save.
 pub spec fn is_code(code: [u8]) -> Bool {
   (every character in code { is_symbol(character) })
     and has_possible_length(code)

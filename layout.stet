@@ -86,28 +86,8 @@ pub proof fn spaced_block_is_covered(front: [u8; 64], back: [u8; 16], code: [u8]
       }
     } by {
       k = at - 10 * unit
-      prove joined_at(front, back, k) == padded_at(code, at, true)
-      if k % 5 == 4 {
-        prove is_blank(joined_at(front, back, 5 * (k / 5) + 4))
-      } else {
-        symbol = k - k / 5
-        prove symbol + symbol / 4 == k
-        prove is_symbol(joined_at(front, back, symbol + symbol / 4))
-      }
+      if k % 5 == 4 { prove is_blank(joined_at(front, back, 5 * (k / 5) + 4)) }
     }
-  }
-
-  if is_laid_out(code, 10 * unit, 10 * unit + 80, true) {
-    prove every k in 0..80 {
-      if k % 5 == 4 {
-        is_blank(joined_at(front, back, k))
-      } else {
-        is_symbol(joined_at(front, back, k))
-      }
-    }
-
-    prove has_gaps
-    prove has_symbols
   }
 }
 
@@ -124,16 +104,5 @@ pub proof fn gaps_are_the_blanks(code: [u8], is_spaced: Bool) {
   decreases code.size
   claim format.without_blanks(code) == without_gaps(code, is_spaced)
 
-  if code.size > 0 {
-    last = code.size - 1
-    prove every at in 0..last {
-      padded_at(code[..last], at, is_spaced) == padded_at(code, at, is_spaced)
-    }
-
-    gaps_are_the_blanks(code[..last], is_spaced)
-    prove is_blank(padded_at(code, last, is_spaced)) == (is_spaced and last % 5 == 4)
-    prove without_gaps(code, is_spaced)
-      == without_gaps(code[..last], is_spaced)
-        + if is_blank(code[last]) { [] } else { [code[last]] }
-  }
+  if code.size > 0 { gaps_are_the_blanks(code[..code.size - 1], is_spaced) }
 }

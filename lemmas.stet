@@ -1,8 +1,8 @@
 // Facts about the format, for the proofs of the code and of the laws. Nothing here is ever run.
 
 import ./format {
-  alphabet, byte_at, byte_or_zero, character_at, code_size, eight_bits, five_bits, is_blank,
-  is_code, is_code_of, is_save_of, is_spaced_code_of, is_stray, is_symbol, symbol_at, value_of,
+  byte_at, byte_or_zero, character_at, code_size, eight_bits, five_bits, is_blank, is_code,
+  is_code_of, is_save_of, is_spaced_code_of, is_stray, is_symbol, symbol_at, value_of,
   value_or_zero, without_blanks,
 }
 import ./layout
@@ -14,22 +14,11 @@ pub proof fn first_stray_is_whole(typed: [u8], position: Int) {
   require is_utf8(typed), 0 <= position < typed.size
   require every i in 0..position { not is_stray(typed[i]) }
   claim utf8_whole(typed, position)
-
-  if position > 0 { prove typed[position - 1] < 128 }
 }
 
 pub proof fn blanks_go_in_parts(typed: [u8], cut: Int) {
   require 0 <= cut <= typed.size
   claim without_blanks(typed) == without_blanks(typed[..cut]) + without_blanks(typed[cut..])
-
-  prove typed == typed[..cut] + typed[cut..]
-}
-
-pub proof fn characters_differ(symbol: Int) {
-  require 0 <= symbol < 32
-
-  claim value_of(alphabet[symbol]) == symbol by { cases symbol }
-  claim not is_blank(alphabet[symbol]) by { cases symbol }
 }
 
 pub proof fn reading_undoes_writing(code: [u8], save: [u8]) {
@@ -38,8 +27,6 @@ pub proof fn reading_undoes_writing(code: [u8], save: [u8]) {
 
   prove every i in 0..code.size {
     is_symbol(code[i]) and not is_blank(code[i]) and value_of(code[i]) == symbol_at(save, i)
-  } by {
-    characters_differ(symbol_at(save, i))
   }
 
   prove every i in 0..save.size + 1 { byte_at(code, i) == byte_or_zero(save, i) } by {
@@ -79,8 +66,6 @@ proof fn symbol_comes_back(save: [u8], code: [u8], at: Int) {
   prove byte_or_zero(save, first + 1) == byte_at(code, first + 1)
 
   (from, skipped) = (8 * first / 5, 8 * first % 5)
-  prove 8 * (first + 1) / 5 == from + (skipped + 8) / 5 and 8 * (first + 1) % 5 == (skipped + 8) % 5
-  prove 5 * at % 8 == 5 * (at - from) - skipped
   five_bits_come_back(
     value_or_zero(code, from),
     value_or_zero(code, from + 1),
@@ -111,10 +96,7 @@ proof fn five_bits_come_back(
   }
 
   claim five_bits(first, second, 5 * place - skipped)
-      == (if place == 0 { a } else if place == 1 { b } else { c }) by {
-    cases skipped
-    cases place
-  }
+    == (if place == 0 { a } else if place == 1 { b } else { c })
 }
 
 pub proof fn spacing_adds_only_blanks(spaced: [u8], bare: [u8], save: [u8]) {
@@ -122,7 +104,6 @@ pub proof fn spacing_adds_only_blanks(spaced: [u8], bare: [u8], save: [u8]) {
   claim without_blanks(spaced) == bare
 
   layout.gaps_are_the_blanks(spaced, true)
-  prove layout.without_gaps(spaced, true) == bare
 }
 
 // Fewer than five bits are left over, so they all lie in the last symbol.
@@ -130,10 +111,9 @@ pub proof fn the_last_symbol_decides_the_ending(one: [u8], other: [u8]) {
   require one.size == other.size > 0, one[one.size - 1] == other[other.size - 1]
   require format.has_possible_length(one)
   claim format.has_possible_ending(one) == format.has_possible_ending(other)
-
-  prove 8 * format.save_size(one.size) / 5 >= one.size - 1
 }
 
+// A stray that's typed after symbols and blanks is the first, and its bytes read back as itself.
 pub proof fn is_the_first_stray(typed: [u8], before: [u8], stray: Int, after: [u8]) {
   require 0 <= stray < 0x11_0000, stray < 0xd800 or stray > 0xdfff
   require typed == before + utf8_of(stray) + after
@@ -142,18 +122,13 @@ pub proof fn is_the_first_stray(typed: [u8], before: [u8], stray: Int, after: [u
   claim every i in 0..before.size { not is_stray(typed[i]) }
   claim utf8_whole(typed, before.size) and utf8_point(typed, before.size) == stray
   claim not is_code(without_blanks(typed))
-
-  utf8_one(stray)
-  prove utf8_whole(utf8_of(stray), 0) and utf8_point(utf8_of(stray), 0) == stray
-  prove every i in 0..utf8_of(stray).size { typed[before.size + i] == utf8_of(stray)[i] }
 }
 
+// Symbols and blanks are all ASCII.
 pub proof fn characters_are_bytes(typed: [u8]) {
   require format.has_no_stray(typed)
   decreases typed.size
   claim typed.char_count() == typed.size
-
-  prove every character in typed { character < 128 }
 
   if typed.size > 0 { characters_are_bytes(typed[..typed.size - 1]) }
 }

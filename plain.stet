@@ -59,7 +59,6 @@ pub fn decode(code: Str) -> List<u8> fails Problem {
       format.is_symbol(seen[i]) and symbols[i] == format.value_of(seen[i])
     }
 
-    invariant every i in 0..position { not format.is_stray(code[i]) }
     invariant if symbols.size > 0 {
       last_position < position
         and format.is_symbol(code[last_position])

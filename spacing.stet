@@ -127,19 +127,15 @@ pub simd fn remove(code: [u8]) -> List<u8> {
     var padded = [u8(' '); 64]
     padded[..code.size].copy_from(code)
     prove padded[..code.size] == code
-    prove format.without_blanks(padded[code.size..]).size == 0
-    proof lemmas.blanks_go_in_parts(padded, code.size)
     size = squeeze(padded, 0, edit kept, 0)
   } else {
     // The last block ends with the code, and skips what it shares with the one before.
     for next in 0..code.size by 64 {
-      invariant size <= next and kept.size == code.size + 64
       invariant kept[..size] == format.without_blanks(code[..next])
 
       at = min(next, code.size - 64)
       var block = [u8(0); 64]
       for k in 0..64 { block[k] = code[at + k] }
-      prove block[next - at..] == code[next..at + 64]
       proof lemmas.blanks_go_in_parts(code[..at + 64], next)
       size = squeeze(block, next - at, edit kept, size)
     }
