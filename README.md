@@ -89,20 +89,32 @@ A result has room for at least a block, so to keep a great many codes of tiny sa
 `shrink_to_fit` on each.
 
 ## What's proved, and what's tested
-Proved of the package's own code:
-- The comparisons and additions give each symbol its character of the alphabet and back again, and
-  the test for a character of the alphabet is right for every byte.
-- No index or sum goes out of range, whatever the input.
+Proved of `encode`, `encode_spaced` and `decode` themselves, vector code and all, for every input:
+- Decoding a save's code, bare or spaced, gives back the save, whatever its length.
+- `encode` and `decode` give the answers of plain.stet, which works symbol by symbol and shares no
+  logic with them.
+- A code has only the alphabet's characters. `encode_spaced` writes the same code with one space
+  between each group of four and the next.
+- Spaces, tabs and line breaks never change whether a code is accepted, or which save it gives. Apart
+  from them, the only text that's read as a save is that save's code.
+- A code with a stray character is refused, and the problem names the first one and its position.
+- Any other refusal is true too. A wrong length gives the number of symbols, and no save's code has
+  that many. A wrong ending gives the last symbol's position, and no code of that length ends with it.
+- None of the three panics, and nor does writing a problem's message. `decode` always ends.
 
-Proved of plain.stet, a version that works symbol by symbol and shares no logic with the vector code:
-- Decoding a save's code, as `encode` writes it, gives back the save, whatever its length.
-- A code is refused for a stray character just when it has one, and the position is that of the first.
+The claims are in worldcode.stet and proved.stet, in the terms of format.stet, so those are the files
+to read. The other claims, with layout.stet and lemmas.stet, are steps toward them.
+
+The proofs are about the source. They take on trust the compiler, and the claims of Stet's standard
+library, which has the vector operations. They also assume that memory doesn't run out.
 
 Only tested:
-- That `encode` and `decode` give the plain version's answers, and so that those two rules hold of
-  them. The tests try every length up to 200 bytes, generated saves and mistyped codes.
-  bench/archive.stet tries round trips and typos on the processor's real vector instructions, with
-  and without AVX-512, for a million worlds and one of 20 MB.
-- Spacing, which character a problem names, the refusal of a wrong length or ending, and the messages.
-- That `decode` never reaches one of its two explicit panics, each of which would mean a bug in it.
+- That the built code does the same on the processor's real vector instructions. test/archive.sh runs
+  it with and without AVX-512, on round trips and typos for a million worlds, and a round trip of
+  20 MB. For codes of 1 to 200 symbols, in four layouts, it also tries each last symbol, and each
+  ASCII stray and five others at each place. That has only been run on x86-64.
 - That no two characters look alike, against a list of the usual mix-ups.
+- That the bits are grouped as in base32, against the examples of RFC 4648.
+- What the messages say, including that they count from 1, and the demo.
+
+Speed and memory are only measured, by hand. No rule is left to a check at run time.

@@ -1,5 +1,5 @@
 // The format, written one symbol at a time in the most obvious way. The package's own code is
-// compared with this, so the two must share no helper or constant.
+// proved to give its answers, so the two must share no helper or constant.
 
 import ./format
 import ./lemmas
