@@ -102,8 +102,8 @@ Proved of `encode`, `encode_spaced` and `decode` themselves, vector code and all
   that many. A wrong ending gives the last symbol's position, and no code of that length ends with it.
 - None of the three panics, and nor does writing a problem's message. `decode` always ends.
 
-The claims are in worldcode.stet and proved.stet, in the terms of format.stet, so those are the files
-to read. The other claims, with layout.stet and lemmas.stet, are steps toward them.
+Those claims are in worldcode.stet, proved.stet and problem.stet, and format.stet defines their
+terms. The other claims, with layout.stet and lemmas.stet, are steps toward them.
 
 The proofs are about the source. They take on trust the compiler, and the claims of Stet's standard
 library, which has the vector operations. They also assume that memory doesn't run out.
