@@ -16,3 +16,9 @@ test "a typo is pointed at" {
   expect loaded("##BM E8BH")
     == (1, "##BM E8BH\n      ^\ncharacter 7, '8', doesn't belong in a code\n")
 }
+
+test "a typo is pointed at in a code of several lines" {
+  (_, output) = loaded("##BM ###9\nE8BH #9NZ\nN93# CBWN")
+  [.., shown, pointer, _] = output.lines() else panic("too few lines")
+  expect shown.get(pointer.size - 1) == '8'
+}
