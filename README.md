@@ -53,7 +53,8 @@ short at the right place, reads as a different save. If that matters, put a chec
   be a badly written 9. To allow it, decode `typed.upper_ascii()`, which keeps the positions.
 
 ## The demo
-It draws an island and prints its code. Given a code, it draws that world, or points at the typo.
+It draws an island and prints its code. Given a code, it draws that world, or points at the typo in
+the stretch of forty characters that has it.
 
     $ stet build demo/main.stet -o tmp/demo
     $ tmp/demo

@@ -41,12 +41,23 @@ fn draw(save: [u8]) {
   }
 }
 
-fn point_at(problem: Problem, typed: Str) {
+// Eight groups with their spaces, which no terminal should have to wrap.
+const excerpt_size = 40
+
+// Shows the part of a code that has this position, with one column for each blank.
+fn point_at(position: Size, typed: Str) {
+  column = position % excerpt_size
+  excerpt = typed[position - column..].char_list().first_items(excerpt_size).map(character => {
+    if character is '\t' | '\r' | '\n' { ' ' } else { character }
+  })
+
+  Console.print(Text.from_chars(excerpt))
+  Console.print("^".pad_start(column + 1))
+}
+
+fn report(problem: Problem, typed: Str) {
   match problem {
-    :stray_character(position, _) | :wrong_ending(position) => {
-      Console.print(typed)
-      Console.print("^".pad_start(position + 1))
-    }
+    :stray_character(position, _) | :wrong_ending(position) => point_at(position, typed)
     :wrong_length(_) => {}
   }
 
@@ -55,7 +66,7 @@ fn point_at(problem: Problem, typed: Str) {
 
 fn load(typed: Str) -> u8 {
   save = worldcode.decode(typed) catch problem {
-    point_at(problem, typed)
+    report(problem, typed)
     return 1
   }
 
