@@ -73,3 +73,9 @@ test "the pointer is under the mistake, however a code is laid out" (
   expect pointed_at("{indent}{before}{stray}{after}") == stray
   expect pointed_at("{indent}{before}AZ{each("", "\r\n")}") == 'Z'
 }
+
+test "no control character of a pasted code reaches the terminal" {
+  control = each('\u{1b}', '\u{7}', '\u{8}', '\u{b}', '\u{7f}', '\u{9b}', '\u{202e}')
+  (_, output) = loaded("{each("##BM", "##8M")}{control}[2J")
+  expect output.chars.all(character => character == '\n' or not character.is_unsafe_to_print())
+}
