@@ -1,6 +1,7 @@
 // A tiny game that shares its map on paper. With no arguments it prints an island and its code.
 // Given a code, it draws that world, or points at what's wrong.
 
+import printf
 import worldcode { Problem }
 
 const tiles = "~.T^"  // Sea, sand, forest and mountain, at two bits each.
@@ -51,7 +52,7 @@ fn point_at(position: Size, typed: Str) {
     if character is '\t' | '\r' | '\n' { ' ' } else { character }
   })
 
-  Console.print(Text.from_chars(excerpt))
+  Console.print(printf.replace_control_chars(Text.from_chars(excerpt)))
   Console.print("^".pad_start(column + 1))
 }
 
