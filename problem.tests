@@ -8,3 +8,14 @@ test message {
   :wrong_length(11)              => "no code has 11 symbols, so one is missing or extra"
   :wrong_ending(9)               => "this code can't end with character 10, so it's mistyped or cut short"
 }
+
+test "a message shows a stray that's invisible or isn't ASCII only by its number" (drawn: Char) {
+  for stray in List.filled_by(256, byte => Char(u8(byte))) + [drawn] {
+    shown = message(:stray_character(0, stray)).split_text(", ").get(1) else panic("no stray")
+    if 33 <= Int(stray) <= 126 {
+      expect shown == "'{stray}'"
+    } else {
+      expect shown.starts_with("U+") and shown[2..].parse_digits(16) == Int(stray)
+    }
+  }
+}
