@@ -96,6 +96,7 @@ Proved of `encode`, `encode_spaced` and `decode` themselves, vector code and all
   logic with them.
 - A code has only the alphabet's characters. `encode_spaced` writes the same code with one space
   between each group of four and the next.
+- `alphabet` is just the thirty-two characters that codes use, in the order of their values.
 - Spaces, tabs and line breaks never change whether a code is accepted, or which save it gives. Apart
   from them, the only text that's read as a save is that save's code.
 - A code with a stray character is refused, and the problem names the first one and its position.

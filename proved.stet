@@ -27,6 +27,12 @@ pub proof fn codes_keep_to_the_alphabet(save: [u8]) {
   lemmas.spacing_adds_only_blanks(encode_spaced(save), encode(save), save)
 }
 
+// Rule 3: the public alphabet has nothing else, and lists each character at its value.
+pub proof fn the_alphabet_is_what_codes_use(byte: u8) {
+  claim alphabet.size == 32
+  claim encode([byte])[0] == alphabet[byte / 8]
+}
+
 // Rule 5: two texts that differ only in their blanks are both refused, or read as the same save.
 pub proof fn blanks_change_nothing(one: Str, other: Str) {
   require without_blanks(one) == without_blanks(other)
