@@ -38,8 +38,12 @@ fn main() {
 A position counts from 0 in the text as it was typed, spacing included, and is the same in characters
 and in bytes. A problem's message counts from 1, for the player.
 
-**A code has no checksum.** One character of the alphabet typed for another, or a code that's cut
-short at the right place, reads as a different save. If that matters, put a checksum in your save.
+**A code has no checksum.** One character of the alphabet typed for another, two that are swapped, or
+a skipped line of eight groups nearly always reads as a different save. So can a character that's
+doubled or left out, or a code that's cut short. If that matters, put a checksum in your save.
+
+A wrong ending doesn't mean that the last character is the mistake. A character or a group that was
+left out anywhere before it can cause one too, so have the player check the whole code.
 
 ## The code
 
@@ -82,7 +86,7 @@ bench/shapes.stet times single calls, at other sizes too. For a world of 80 to 1
 | `encode` | 18 ns | 31 ns |
 | `encode_spaced` | 21 ns | 39 ns |
 | `decode`, with no spacing | 21 ns | 36 ns |
-| `decode`, with one space or line break after each group | 28 ns | 52 ns |
+| `decode`, with one space or line break between groups | 28 ns | 52 ns |
 | `decode`, with other spacing, such as lines that end in CR LF | 63 ns | 108 ns |
 
 A call allocates only its result, except that a code with other spacing or a problem is also copied.
@@ -115,7 +119,8 @@ Only tested:
   it with and without AVX-512, on round trips and typos for a million worlds, and a round trip of
   20 MB. For codes of 1 to 200 symbols, in four layouts, it also tries each last symbol, and each
   ASCII stray and five others at each place. That has only been run on x86-64.
-- That no two characters look alike, against a list of the usual mix-ups.
+- That no two characters look alike, against a short list of mix-ups that was written along with the
+  alphabet. It lets some pairs through (see NOTES.md), and nobody's handwriting has been tried.
 - That the bits are grouped as in base32, against the examples of RFC 4648.
 - What the messages say, including that they count from 1, and the demo.
 
