@@ -25,6 +25,7 @@ pub proof fn reading_undoes_writing(code: [u8], save: [u8]) {
   require is_code_of(code, save)
   claim without_blanks(code) == code and is_code(code) and is_save_of(save, code)
 
+  // Each character reads back as its symbol, and so each byte is put together again.
   prove every i in 0..code.size {
     is_symbol(code[i]) and not is_blank(code[i]) and value_of(code[i]) == symbol_at(save, i)
   }
