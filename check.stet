@@ -1,0 +1,55 @@
+// The check that ends each line of a sheet. It's a CRC of twenty bits, which starts from the check
+// before it. README.md gives it exactly, and changing it would break sheets that are on paper.
+
+import ./alphabet { Symbol }
+
+// Four symbols' worth of bits, which stand for a polynomial with a term for each bit that's set.
+pub type Bits = u32 where it < 1 << 20
+
+// The polynomial and the mark were chosen together, so that any two right lines in the same place
+// on a sheet differ in at least three characters, even if just one of them is a last line.
+const polynomial: u32 = 0x1a_80cb
+pub const last_mark: Bits = 0xf_ffff
+
+// Where a line's CRC starts. The check before it ties the line to its own sheet, and the salt ties
+// it to its number and its size, so that even lines of zeros can't stand in for each other.
+pub fn seed(previous: Bits, number: Size, symbols: Size) -> Bits {
+  // This is SplitMix64, whose last step doesn't reach the top twenty bits.
+  var salt = u64(64 * number + symbols) *% 0x9e37_79b9_7f4a_7c15
+  salt = (salt ^ (salt >> 30)) *% 0xbf58_476d_1ce4_e5b9
+  salt = (salt ^ (salt >> 27)) *% 0x94d0_49bb_1331_11eb
+  (previous + u32(salt >> 44)) % (1 << 20)
+}
+
+// What the five bits that leave the top of a remainder come back as.
+const carries: [Bits; 32] = tabulate_carries()
+
+fn tabulate_carries() -> [Bits; 32] {
+  var table = [Bits(0); 32]
+  for top in 0..32 {
+    var bits = u32(top) << 20
+    for place in reverse 0..5 {
+      if (bits >> (20 + place)) == 1 { bits ^= polynomial << place }
+    }
+
+    table[top] = bits
+  }
+
+  table
+}
+
+// Makes room for one more symbol.
+inline fn shift(bits: Bits) -> Bits { ((bits & 0x7fff) << 5) ^ carries[bits >> 15] }
+
+// What's left when `start`, followed by these symbols, is divided by the polynomial.
+pub fn remainder(start: Bits, symbols: [Symbol]) -> Bits {
+  var bits = start
+  for symbol in symbols { bits = shift(bits) ^ u32(symbol) }
+  bits
+}
+
+// Returns the check that gives a line a remainder of zero, or of the mark if it's the last line.
+pub fn for_line(start: Bits, symbols: [Symbol], is_last: Bool) -> Bits {
+  bits = shift(shift(shift(shift(remainder(start, symbols)))))
+  if is_last { bits ^ last_mark } else { bits }
+}
