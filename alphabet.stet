@@ -3,6 +3,7 @@
 
 import masks
 import cpu/simd
+import cpu/simd512
 import ./row
 
 // Left out are 0 O, 1 I, 2 (like Z), 5 (like S), 6 (like G), 8 (like B) and U (like V).
@@ -47,6 +48,14 @@ pub inline fn symbol_of(character: u8) -> u8 {
   var late = signed
   for last_before_gap in [i8('H'), 'N', 'T'] { late +%= minus_one_if(signed > last_before_gap) }
   u8.wrap(max(late, min(early, '?' - 1)) -% 56)
+}
+
+// The same for any number of characters, a block at a time.
+pub simd fn symbols_of(code: [u8]) -> List<Symbol> {
+  proved require every character in code { has(character) }
+
+  simd512.enable()
+  code.map(character => Symbol(symbol_of(character)))
 }
 
 // Think of ASCII as eight rows of sixteen columns. Each column has a bit for each row, which is set

@@ -11,6 +11,7 @@ import ./encoder
 import ./format
 import ./plain
 import ./problem
+import ./sheet
 
 pub type Problem = problem.Problem
 
@@ -49,3 +50,7 @@ pub fn decode(code: Str) -> List<u8> fails Problem {
 
   decoder.decode(code)
 }
+
+// Returns the save's code in lines of thirty-two characters, each followed by a check of four. This
+// is the form for paper, since a slip in copying it is caught.
+pub fn encode_sheet(save: [u8]) -> Text { Text.of(sheet.write(save)) }

@@ -1,0 +1,51 @@
+// Sheets as README.md describes them, in the slowest and most obvious way. This shares nothing with
+// the package's sheets but the plain code.
+
+import worldcode { alphabet }
+
+fn salt(number: Int, size: Int) -> Int {
+  var z = u64(64 * number + size) *% 0x9e37_79b9_7f4a_7c15
+  z = (z ^ (z >> 30)) *% 0xbf58_476d_1ce4_e5b9
+  z = (z ^ (z >> 27)) *% 0x94d0_49bb_1331_11eb
+  Int(z >> 44)
+}
+
+fn value_of(character: u8) -> Int { alphabet.find(character) else panic("not in the alphabet") }
+
+// `previous` is the check of the line before, as it's written. For the first line it's empty.
+fn check_of(part: Str, number: Int, previous: Str, is_last: Bool) -> Text {
+  var r = 0
+  for character in previous.bytes { r = 32 * r + value_of(character) }
+  r = (r + salt(number, part.size)) % (1 << 20)
+
+  for character in "{part}####".bytes {
+    value = value_of(character)
+    for bit in reverse 0..5 {
+      r = 2 * r + (value >> bit) % 2
+      if r >= 1 << 20 { r ^= 0x1a_80cb }
+    }
+  }
+
+  if is_last { r ^= 0xf_ffff }
+
+  var check = ""
+  for place in [15, 10, 5, 0] { check.push(alphabet[(r >> place) % 32]) }
+  check
+}
+
+fn pieces(text: Str, size: Size) -> List<Text> {
+  text.bytes.chunks(size).map(piece => piece.utf8_lossy())
+}
+
+pub fn write(save: [u8]) -> Text {
+  if save.is_empty() { return check_of("", 1, "", true) }
+
+  parts = pieces(worldcode.encode(save), 32)
+  var lines = List<Text>(), check = ""
+  for index, part in parts {
+    check = check_of(part, index + 1, check, index + 1 == parts.size)
+    lines.push("{pieces(part, 4).join(" ")}  {check}")
+  }
+
+  lines.join("\n")
+}
