@@ -11,6 +11,13 @@ pub type Bits = u32 where it < 1 << 20
 const polynomial: u32 = 0x1a_80cb
 pub const last_mark: Bits = 0xf_ffff
 
+// A check is written as four symbols, highest first.
+pub fn from_symbols(symbols: [Symbol]) -> Bits {
+  require symbols.size == 4
+
+  remainder(0, symbols)
+}
+
 // Where a line's CRC starts. The check before it ties the line to its own sheet, and the salt ties
 // it to its number and its size, so that even lines of zeros can't stand in for each other.
 pub fn seed(previous: Bits, number: Size, symbols: Size) -> Bits {

@@ -146,7 +146,7 @@ inline fn read_short_block(code: [u8], is_spaced: Bool) -> [u8; 40]? {
 }
 
 // An encoder adds fewer than five bits to fill up its last symbol.
-inline fn is_possible_length(symbols: Size) -> Bool { 5 * symbols % 8 < 5 }
+pub inline fn is_possible_length(symbols: Size) -> Bool { 5 * symbols % 8 < 5 }
 
 // Returns the save, or none if the code isn't laid out as `is_spaced` says, or is no save's code.
 // Each caller gets a copy in which `is_spaced` is a constant.
@@ -193,10 +193,20 @@ inline fn read_as(code: [u8], is_spaced: Bool) -> List<u8>? {
   save
 }
 
-simd fn read_bare(code: [u8]) -> List<u8>? { read_as(code, false) }
+pub simd fn read_bare(code: [u8]) -> List<u8>? { read_as(code, false) }
 simd fn read_spaced(code: [u8]) -> List<u8>? { read_as(code, true) }
 
 const allowed = ascii_set_where(character => alphabet.has(character) or spacing.has(character))
+
+// Returns the position of the first character that's neither a symbol nor a blank, and which it is.
+pub inline fn first_stray(code: Str) -> (Size, Char)? {
+  position = code.bytes.skip(0, allowed)
+  if position == code.size { return none }
+
+  proof lemmas.first_stray_is_whole(code, position)
+  (character, _) = code.bytes.decode_char(position) else panic("only ASCII came before it")
+  (position, character)
+}
 
 // Says what's wrong with a code that couldn't be read, which has this many characters that aren't
 // spacing.
@@ -206,10 +216,7 @@ fn diagnose(code: Str, symbols: Size) -> Problem {
   claim never panics
   claim format.is_problem_of(result, code)
 
-  position = code.bytes.skip(0, allowed)
-  if position < code.size {
-    proof lemmas.first_stray_is_whole(code, position)
-    (character, _) = code.bytes.decode_char(position) else panic("only ASCII came before it")
+  if first_stray(code) is some((position, character)) {
     return :stray_character(position, character)
   }
 

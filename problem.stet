@@ -21,6 +21,25 @@ pub Problem is Shown {
   }
 }
 
+// Why a sheet couldn't be read. This is a type of its own so that a game that only reads codes
+// needn't handle it. Positions are as in a `Problem`, and lines count from 1.
+pub type SheetProblem =
+  | stray_character(position: Size, character: Char)  // The first that isn't in the alphabet.
+  | wrong_line(line: Size, position: Size)  // The first that isn't right, and where it starts.
+  | missing_line(line: Size)  // The lines before it are right, and the sheet goes on.
+
+pub SheetProblem is Shown {
+  fn text(self) -> Text {
+    claim never panics
+
+    match self {
+      :stray_character(position, character) => "{Problem.stray_character(position, character)}"
+      :wrong_line(line, position) => "line {line}, from character {position + 1}, isn't right"
+      :missing_line(line) => "line {line} is missing"
+    }
+  }
+}
+
 // A pasted character may be invisible, or look just like a symbol, so its number is shown instead.
 fn describe(character: Char) -> Text {
   if character is '!'..='~' { "'{character}'" } else { "U+{Int(character).hex(4).upper_ascii()}" }

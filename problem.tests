@@ -19,3 +19,12 @@ test "a message shows a stray that's invisible or isn't ASCII only by its number
     }
   }
 }
+
+fn sheet_message(problem: SheetProblem) -> Text { "{problem}" }
+
+test sheet_message {
+  :stray_character(200, 'O')    => "character 201, 'O', doesn't belong in a code"
+  :stray_character(4, '\u{1b}') => "character 5, U+001B, doesn't belong in a code"
+  :wrong_line(2, 46)            => "line 2, from character 47, isn't right"
+  :missing_line(4)              => "line 4 is missing"
+}

@@ -1,14 +1,17 @@
 // A sheet is a code that's cut into lines, each of which ends with a check. The code itself still
-// comes from the encoder, a block at a time.
+// goes through the encoder and the decoder, a block at a time.
 
 import ./alphabet { Symbol }
 import ./check { Bits }
+import ./decoder
 import ./encoder
+import ./problem { SheetProblem }
 import ./spacing
 
 // How many of the code's symbols a full line has, and how many more its check takes.
 const full_part = 32
 const check_size = 4
+const full_line = full_part + check_size
 
 fn spell(bits: Bits) -> [Ascii; check_size] {
   var characters = [Ascii(0); check_size]
@@ -39,4 +42,55 @@ pub fn write(save: [u8]) -> List<Ascii> {
   }
 
   sheet
+}
+
+// A line's check says whether it's the last, so a line is judged without the ones after it.
+type Verdict = goes_on | last | wrong
+
+// Whether a code can end with this part. Only the empty save's sheet has a line with no part.
+fn can_end_with(part: [Symbol], number: Size) -> Bool {
+  last = part.last() else return number == 1
+  spare_bits = 5 * part.size % 8
+  decoder.is_possible_length(part.size) and last % (1 << spare_bits) == 0
+}
+
+fn judge(line: [Symbol], number: Size, previous: Bits) -> Verdict {
+  if line.size < check_size { return :wrong }
+
+  part = line[..line.size - check_size]
+  remainder = check.remainder(check.seed(previous, number, part.size), line)
+  if remainder == 0 and part.size == full_part { return :goes_on }
+  if remainder == check.last_mark and can_end_with(part, number) { :last } else { :wrong }
+}
+
+fn wrong_line(typed: Str, index: Size) -> SheetProblem {
+  :wrong_line(index + 1, spacing.position_of(typed, full_line * index))
+}
+
+pub fn read(typed: Str) -> List<u8> fails SheetProblem {
+  if decoder.first_stray(typed) is some((position, character)) {
+    fail SheetProblem.stray_character(position, character)
+  }
+
+  bare = spacing.remove(typed)
+  symbols = alphabet.symbols_of(bare)
+  line_count = symbols.size.ceil_div(full_line)
+
+  var code = List<u8>(), previous: Bits = 0
+  code.reserve_exact(bare.size)
+  for index in 0..line_count {
+    line = symbols[full_line * index..].first_items(full_line)
+    verdict = judge(line, index + 1, previous)
+    if verdict is :wrong { fail wrong_line(typed, index) }
+
+    code.extend(bare[full_line * index..][..line.size - check_size])
+    if verdict is :last {
+      if index + 1 < line_count { fail wrong_line(typed, index + 1) }
+      return decoder.read_bare(code) else panic("right lines make a code")
+    }
+
+    previous = check.from_symbols(line[full_part..])
+  }
+
+  fail SheetProblem.missing_line(line_count + 1)
 }

@@ -144,3 +144,15 @@ pub simd fn remove(code: [u8]) -> List<u8> {
   kept.truncate(size)
   kept
 }
+
+// Returns where a character was typed, given its index in the text with no blanks.
+pub fn position_of(typed: [u8], index: Size) -> Size {
+  var seen = 0
+  for position, character in typed {
+    if has(character) { continue }
+    if seen == index { return position }
+    seen += 1
+  }
+
+  panic("the index came from this text")
+}

@@ -14,6 +14,7 @@ import ./problem
 import ./sheet
 
 pub type Problem = problem.Problem
+pub type SheetProblem = problem.SheetProblem
 
 // The thirty-two characters of a code, in the order of the five-bit values that they stand for.
 pub const alphabet: Str = letters.characters
@@ -54,3 +55,7 @@ pub fn decode(code: Str) -> List<u8> fails Problem {
 // Returns the save's code in lines of thirty-two characters, each followed by a check of four. This
 // is the form for paper, since a slip in copying it is caught.
 pub fn encode_sheet(save: [u8]) -> Text { Text.of(sheet.write(save)) }
+
+// Returns the save that a sheet stands for. Spaces, tabs and line breaks are skipped anywhere.
+// Never try `decode` on a sheet that this refuses, since it may load the checks as part of a world.
+pub fn decode_sheet(typed: Str) -> List<u8> fails SheetProblem { sheet.read(typed) }

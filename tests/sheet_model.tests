@@ -1,7 +1,7 @@
 // Sheets as README.md describes them, in the slowest and most obvious way. This shares nothing with
 // the package's sheets but the plain code.
 
-import worldcode { alphabet }
+import worldcode { SheetProblem, alphabet }
 
 fn salt(number: Int, size: Int) -> Int {
   var z = u64(64 * number + size) *% 0x9e37_79b9_7f4a_7c15
@@ -13,7 +13,7 @@ fn salt(number: Int, size: Int) -> Int {
 fn value_of(character: u8) -> Int { alphabet.find(character) else panic("not in the alphabet") }
 
 // `previous` is the check of the line before, as it's written. For the first line it's empty.
-fn check_of(part: Str, number: Int, previous: Str, is_last: Bool) -> Text {
+pub fn check_of(part: Str, number: Int, previous: Str, is_last: Bool) -> Text {
   var r = 0
   for character in previous.bytes { r = 32 * r + value_of(character) }
   r = (r + salt(number, part.size)) % (1 << 20)
@@ -48,4 +48,48 @@ pub fn write(save: [u8]) -> Text {
   }
 
   lines.join("\n")
+}
+
+// Whether some save's sheet has this line here, either as its last or with more to come.
+fn is_line(line: Str, number: Int, previous: Str, is_last: Bool) -> Bool {
+  if line.size < 4 { return false }
+
+  part = line[..line.size - 4]
+  if line[part.size..] != check_of(part, number, previous, is_last) { return false }
+  if not is_last { return part.size == 32 }
+  _ = worldcode.decode(part) catch _ { return false }
+  number == 1 or part != ""
+}
+
+pub type Answer = save(List<u8>) | problem(SheetProblem)
+
+pub fn read(typed: Str) -> Answer {
+  var bare = "", positions = List<Size>()
+  for position, character in typed.char_list() {
+    if character is ' ' | '\t' | '\r' | '\n' { continue }
+    if not alphabet.char_list().has(character) {
+      return :problem(:stray_character(position, character))
+    }
+
+    bare.push_char(character)
+    positions.push(position)
+  }
+
+  lines = pieces(bare, 36)
+  var code = "", previous = "", has_ended = false
+  for index, line in lines {
+    (number, start) = (index + 1, positions[36 * index])
+    if has_ended { return :problem(:wrong_line(number, start)) }
+
+    has_ended = is_line(line, number, previous, true)
+    if not has_ended and not is_line(line, number, previous, false) {
+      return :problem(:wrong_line(number, start))
+    }
+
+    code.add(line[..line.size - 4])
+    previous = line[line.size - 4..]
+  }
+
+  if not has_ended { return :problem(:missing_line(lines.size + 1)) }
+  :save(worldcode.decode(code) catch _ { panic("right lines make a code") })
 }

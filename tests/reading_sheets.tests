@@ -1,0 +1,114 @@
+import random
+import worldcode { alphabet, decode_sheet, encode_sheet }
+import ./sheet_model { Answer }
+
+fn counting_sheet() -> Text { encode_sheet(List.filled_by(100, byte => u8(byte))) }
+fn zero_sheet() -> Text { encode_sheet(List.filled(100, u8(0))) }
+
+fn without_blanks(sheet: Str) -> Text { sheet.words().list().join("") }
+
+// The lines of a sheet that have these numbers, in this order.
+fn lines_of(sheet: Str, numbers: [Int]) -> Text {
+  numbers.map(number => sheet.lines()[number - 1]).join("\n")
+}
+
+fn retyped(sheet: Str, at: Size, characters: Str) -> Text {
+  "{sheet[..at]}{characters}{sheet[at + characters.size..]}"
+}
+
+fn answer(typed: Str) -> Answer {
+  :save(decode_sheet(typed) catch problem { return :problem(problem) })
+}
+
+test "a sheet reads back however it's spaced" {
+  sheet = encode_sheet("my world")
+  with_crlf = sheet.char_list().map(character => "{character}\r\n").join("")
+  expect decode_sheet(each(sheet, without_blanks(sheet), with_crlf)) == "my world".bytes
+}
+
+test "a sheet gives back a save of each length up to six lines" (seed: u32) {
+  var rng = random.new(seed)
+  for size in 0..=120 {
+    for save in [rng.bytes(size), List.filled(size, u8(0)), List.filled(size, u8(0xff))] {
+      expect decode_sheet(encode_sheet(save)) == save
+    }
+  }
+}
+
+test "a plain code isn't a sheet" {
+  expect decode_sheet("ENWK #XVG FAP= @") fails :wrong_line(1, 0)
+}
+
+test "text with no symbols is missing its first line" {
+  expect decode_sheet(each("", " \t\r\n")) fails :missing_line(1)
+}
+
+test "a stray is reported before a wrong line that comes earlier" {
+  typed = retyped(retyped(counting_sheet(), 100, "Q"), 200, "O")
+  expect decode_sheet(typed) fails :stray_character(200, 'O')
+}
+
+test "swapped neighbors make a wrong line" {
+  expect counting_sheet()[46..50] == "3HBJ"
+  expect decode_sheet(retyped(counting_sheet(), 46, "H3BJ")) fails :wrong_line(2, 46)
+}
+
+test "a sheet that stops early has a missing line, or a wrong one if it stops inside it" {
+  sheet = counting_sheet()
+  expect decode_sheet(lines_of(sheet, [1, 2, 3]) + each("", "\n")) fails :missing_line(4)
+  expect decode_sheet(sheet[..141]) fails :wrong_line(4, 138)
+}
+
+test "whatever follows a full last line is a wrong line" {
+  sheet = counting_sheet()
+  right_elsewhere = "ZZZZ ZZZZ  " + sheet_model.check_of("ZZZZZZZZ", 6, sheet[225..], true)
+  expect decode_sheet("{sheet}\n{each("#", right_elsewhere, sheet)}") fails :wrong_line(6, 230)
+}
+
+test "lines of zeros can't be skipped, exchanged, doubled or shortened" {
+  sheet = zero_sheet()
+  expect decode_sheet(lines_of(sheet, [1, 3, 4, 5])) fails :wrong_line(2, 46)
+  expect decode_sheet(lines_of(sheet, [1, 3, 2, 4, 5])) fails :wrong_line(2, 46)
+  expect decode_sheet(lines_of(sheet, [1, 2, 2, 3, 4, 5])) fails :wrong_line(3, 92)
+  expect decode_sheet(sheet[1..]) fails :wrong_line(1, 0)
+}
+
+test "lines from two sheets can't be mixed" {
+  mixed = "{lines_of(counting_sheet(), [1, 2])}\n{lines_of(zero_sheet(), [3, 4, 5])}"
+  expect decode_sheet(mixed) fails :wrong_line(3, 92)
+}
+
+// Another program could write these, and no slip is likely to.
+test "a line whose check adds up is still wrong if no sheet has it" {
+  (before, number, previous) = each(("", 1, ""), (zero_sheet()[..46], 2, zero_sheet()[41..45]))
+  (part, is_last) = each(("#", true), ("#%", true), ("######", true), ("", false), ("##", false))
+  line = part + sheet_model.check_of(part, number, previous, is_last)
+  expect decode_sheet(before + line) fails :wrong_line(number, before.size)
+}
+
+test "only the empty save's sheet has a line that's just a check" {
+  first = zero_sheet()[..46]
+  line = sheet_model.check_of("", 2, first[41..45], true)
+  expect decode_sheet(first + line) fails :wrong_line(2, 46)
+}
+
+type Slip = insert(u8, Char) | insert_blank(u8) | change(u8, u8) | drop(u8) | stop(u8)
+type Slips = List<Slip> where it.size <= 4
+
+test "a mistyped sheet gets the model's answer" (seed: u32, size: u8, slips: Slips) {
+  var typed = encode_sheet(random.new(seed).bytes(size % 70)).char_list()
+  for slip in slips {
+    match slip {
+      :insert(at, character) => typed.insert(at % (typed.size + 1), character)
+      :insert_blank(at) => typed.insert(at % (typed.size + 1), Char(" \t\r\n"[at % 4]))
+      :change(at, to) => if not typed.is_empty() {
+        typed[at % typed.size] = Char(alphabet[to % 32])
+      }
+      :drop(at) => if not typed.is_empty() { typed.remove(at % typed.size) }
+      :stop(at) => typed.truncate(at)
+    }
+
+    text = Text.from_chars(typed)
+    expect answer(text) == sheet_model.read(text)
+  }
+}
