@@ -60,3 +60,26 @@ pub fn for_line(start: Bits, symbols: [Symbol], is_last: Bool) -> Bits {
   bits = shift(shift(shift(shift(remainder(start, symbols)))))
   if is_last { bits ^ last_mark } else { bits }
 }
+
+// Undoes `shift`.
+fn unshift(shifted: Bits) -> Bits {
+  var bits = shifted
+  for _ in 0..5 {
+    bits = (if bits % 2 == 1 { bits ^ polynomial } else { bits }) >> 1
+  }
+
+  bits
+}
+
+// Finds the one symbol of a line that would change its remainder by `difference`. Returns that
+// symbol's place, and the bits to flip in it.
+pub fn locate(difference: Bits, line_size: Size) -> (Size, Symbol)? {
+  // A change to a symbol is shifted once for each symbol that comes after it.
+  var change = difference
+  for place in reverse 0..line_size {
+    if change < 32 { return (place, Symbol(change)) }
+    change = unshift(change)
+  }
+
+  none
+}

@@ -30,3 +30,12 @@ test "no change to one or two symbols leaves a line right, whether as a last lin
 
   expect remainders.size == 2 * (1 + 36 * 31)
 }
+
+test "each change to one symbol is located, unless it would be before the line's start" {
+  for after in 0..36 {
+    for change in u8(1)..32 {
+      expect locate(effect(change, after), 36) == (35 - after, change)
+      expect locate(effect(change, after), after) is none
+    }
+  }
+}

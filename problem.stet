@@ -25,8 +25,11 @@ pub Problem is Shown {
 // needn't handle it. Positions are as in a `Problem`, and lines count from 1.
 pub type SheetProblem =
   | stray_character(position: Size, character: Char)  // The first that isn't in the alphabet.
-  | wrong_line(line: Size, position: Size)  // The first that isn't right, and where it starts.
+  | wrong_line(line: Size, position: Size, suggestion: Suggestion?)  // The first, and its start.
   | missing_line(line: Size)  // The lines before it are right, and the sheet goes on.
+
+// One character that would make a wrong line right. It's a guess if the line has other slips too.
+pub data Suggestion { position: Size, character: Char }
 
 pub SheetProblem is Shown {
   fn text(self) -> Text {
@@ -34,10 +37,16 @@ pub SheetProblem is Shown {
 
     match self {
       :stray_character(position, character) => "{Problem.stray_character(position, character)}"
-      :wrong_line(line, position) => "line {line}, from character {position + 1}, isn't right"
+      :wrong_line(line, position, suggestion) =>
+        "line {line}, from character {position + 1}, isn't right{hint(suggestion)}"
       :missing_line(line) => "line {line} is missing"
     }
   }
+}
+
+fn hint(suggestion: Suggestion?) -> Text {
+  likely = suggestion else return ""
+  ": character {likely.position + 1} is likely meant to be {describe(likely.character)}"
 }
 
 // A pasted character may be invisible, or look just like a symbol, so its number is shown instead.

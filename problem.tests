@@ -25,6 +25,11 @@ fn sheet_message(problem: SheetProblem) -> Text { "{problem}" }
 test sheet_message {
   :stray_character(200, 'O')    => "character 201, 'O', doesn't belong in a code"
   :stray_character(4, '\u{1b}') => "character 5, U+001B, doesn't belong in a code"
-  :wrong_line(2, 46)            => "line 2, from character 47, isn't right"
+  :wrong_line(2, 46, none)      => "line 2, from character 47, isn't right"
   :missing_line(4)              => "line 4 is missing"
+}
+
+test "a message calls a suggestion likely" {
+  expect sheet_message(:wrong_line(3, 92, Suggestion { position: 100, character: 'D' }))
+    == "line 3, from character 93, isn't right: character 101 is likely meant to be 'D'"
 }

@@ -5,7 +5,7 @@ import ./alphabet { Symbol }
 import ./check { Bits }
 import ./decoder
 import ./encoder
-import ./problem { SheetProblem }
+import ./problem { SheetProblem, Suggestion }
 import ./spacing
 
 // How many of the code's symbols a full line has, and how many more its check takes.
@@ -54,17 +54,46 @@ fn can_end_with(part: [Symbol], number: Size) -> Bool {
   decoder.is_possible_length(part.size) and last % (1 << spare_bits) == 0
 }
 
+fn remainder_of(line: [Symbol], number: Size, previous: Bits) -> Bits {
+  require line.size >= check_size
+
+  check.remainder(check.seed(previous, number, line.size - check_size), line)
+}
+
 fn judge(line: [Symbol], number: Size, previous: Bits) -> Verdict {
   if line.size < check_size { return :wrong }
 
   part = line[..line.size - check_size]
-  remainder = check.remainder(check.seed(previous, number, part.size), line)
+  remainder = remainder_of(line, number, previous)
   if remainder == 0 and part.size == full_part { return :goes_on }
   if remainder == check.last_mark and can_end_with(part, number) { :last } else { :wrong }
 }
 
-fn wrong_line(typed: Str, index: Size) -> SheetProblem {
-  :wrong_line(index + 1, spacing.position_of(typed, full_line * index))
+// Returns the place and the symbol that would make a wrong line right, if there are any.
+fn find_mend(line: [Symbol], number: Size, previous: Bits) -> (Size, Symbol)? {
+  if line.size < check_size { return none }
+
+  remainder = remainder_of(line, number, previous)
+  for wanted in [Bits(0), check.last_mark] {
+    (place, change) = check.locate(remainder ^ wanted, line.size) else continue
+
+    // The right remainder isn't enough, since the line's size or its ending may still be wrong.
+    var mended = copy line
+    mended[place] ^= change
+    if judge(mended, number, previous) is not :wrong { return (place, mended[place]) }
+  }
+
+  none
+}
+
+fn wrong_line(typed: Str, index: Size, mend: (Size, Symbol)?) -> SheetProblem {
+  start = full_line * index
+  suggestion = mend.map(((place, symbol)) => Suggestion {
+    position: spacing.position_of(typed, start + place),
+    character: Char(alphabet.character_of(symbol)),
+  })
+
+  :wrong_line(index + 1, spacing.position_of(typed, start), suggestion)
 }
 
 pub fn read(typed: Str) -> List<u8> fails SheetProblem {
@@ -81,11 +110,13 @@ pub fn read(typed: Str) -> List<u8> fails SheetProblem {
   for index in 0..line_count {
     line = symbols[full_line * index..].first_items(full_line)
     verdict = judge(line, index + 1, previous)
-    if verdict is :wrong { fail wrong_line(typed, index) }
+    if verdict is :wrong {
+      fail wrong_line(typed, index, find_mend(line, index + 1, previous))
+    }
 
     code.extend(bare[full_line * index..][..line.size - check_size])
     if verdict is :last {
-      if index + 1 < line_count { fail wrong_line(typed, index + 1) }
+      if index + 1 < line_count { fail wrong_line(typed, index + 1, none) }
       return decoder.read_bare(code) else panic("right lines make a code")
     }
 

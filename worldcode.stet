@@ -15,6 +15,7 @@ import ./sheet
 
 pub type Problem = problem.Problem
 pub type SheetProblem = problem.SheetProblem
+pub type Suggestion = problem.Suggestion
 
 // The thirty-two characters of a code, in the order of the five-bit values that they stand for.
 pub const alphabet: Str = letters.characters

@@ -1,5 +1,5 @@
 import random
-import worldcode { alphabet, decode_sheet, encode_sheet }
+import worldcode { Suggestion, alphabet, decode_sheet, encode_sheet }
 import ./sheet_model { Answer }
 
 fn counting_sheet() -> Text { encode_sheet(List.filled_by(100, byte => u8(byte))) }
@@ -36,11 +36,25 @@ test "a sheet gives back a save of each length up to six lines" (seed: u32) {
 }
 
 test "a plain code isn't a sheet" {
-  expect decode_sheet("ENWK #XVG FAP= @") fails :wrong_line(1, 0)
+  expect decode_sheet("ENWK #XVG FAP= @") fails :wrong_line(1, 0, none)
 }
 
 test "text with no symbols is missing its first line" {
   expect decode_sheet(each("", " \t\r\n")) fails :missing_line(1)
+}
+
+test "one wrong character gets a suggestion, even before the later lines are typed" {
+  expect counting_sheet()[92..106] == "9#MK MBSD 9MQ3"
+  typed = retyped(counting_sheet(), 100, "Q")
+  expect decode_sheet(each(typed, lines_of(typed, [1, 2, 3]))) fails :wrong_line(3, 92, Suggestion {
+    position: 100,
+    character: 'D',
+  })
+
+  expect decode_sheet(without_blanks(typed)) fails :wrong_line(3, 72, Suggestion {
+    position: 79,
+    character: 'D',
+  })
 }
 
 test "a stray is reported before a wrong line that comes earlier" {
@@ -50,32 +64,36 @@ test "a stray is reported before a wrong line that comes earlier" {
 
 test "swapped neighbors make a wrong line" {
   expect counting_sheet()[46..50] == "3HBJ"
-  expect decode_sheet(retyped(counting_sheet(), 46, "H3BJ")) fails :wrong_line(2, 46)
+  expect decode_sheet(retyped(counting_sheet(), 46, "H3BJ")) fails :wrong_line(2, 46, none)
 }
 
 test "a sheet that stops early has a missing line, or a wrong one if it stops inside it" {
   sheet = counting_sheet()
   expect decode_sheet(lines_of(sheet, [1, 2, 3]) + each("", "\n")) fails :missing_line(4)
-  expect decode_sheet(sheet[..141]) fails :wrong_line(4, 138)
+  expect decode_sheet(sheet[..141]) fails :wrong_line(4, 138, none)
 }
 
 test "whatever follows a full last line is a wrong line" {
   sheet = counting_sheet()
   right_elsewhere = "ZZZZ ZZZZ  " + sheet_model.check_of("ZZZZZZZZ", 6, sheet[225..], true)
-  expect decode_sheet("{sheet}\n{each("#", right_elsewhere, sheet)}") fails :wrong_line(6, 230)
+  expect decode_sheet("{sheet}\n{each("#", right_elsewhere, sheet)}") fails :wrong_line(
+    6,
+    230,
+    none,
+  )
 }
 
 test "lines of zeros can't be skipped, exchanged, doubled or shortened" {
   sheet = zero_sheet()
-  expect decode_sheet(lines_of(sheet, [1, 3, 4, 5])) fails :wrong_line(2, 46)
-  expect decode_sheet(lines_of(sheet, [1, 3, 2, 4, 5])) fails :wrong_line(2, 46)
-  expect decode_sheet(lines_of(sheet, [1, 2, 2, 3, 4, 5])) fails :wrong_line(3, 92)
-  expect decode_sheet(sheet[1..]) fails :wrong_line(1, 0)
+  expect decode_sheet(lines_of(sheet, [1, 3, 4, 5])) fails :wrong_line(2, 46, none)
+  expect decode_sheet(lines_of(sheet, [1, 3, 2, 4, 5])) fails :wrong_line(2, 46, none)
+  expect decode_sheet(lines_of(sheet, [1, 2, 2, 3, 4, 5])) fails :wrong_line(3, 92, none)
+  expect decode_sheet(sheet[1..]) fails :wrong_line(1, 0, none)
 }
 
 test "lines from two sheets can't be mixed" {
   mixed = "{lines_of(counting_sheet(), [1, 2])}\n{lines_of(zero_sheet(), [3, 4, 5])}"
-  expect decode_sheet(mixed) fails :wrong_line(3, 92)
+  expect decode_sheet(mixed) fails :wrong_line(3, 92, none)
 }
 
 // Another program could write these, and no slip is likely to.
@@ -83,13 +101,19 @@ test "a line whose check adds up is still wrong if no sheet has it" {
   (before, number, previous) = each(("", 1, ""), (zero_sheet()[..46], 2, zero_sheet()[41..45]))
   (part, is_last) = each(("#", true), ("#%", true), ("######", true), ("", false), ("##", false))
   line = part + sheet_model.check_of(part, number, previous, is_last)
-  expect decode_sheet(before + line) fails :wrong_line(number, before.size)
+  expect decode_sheet(before + line) fails :wrong_line(number, before.size, none)
+}
+
+test "a change that mends only a line's check isn't suggested" {
+  (part, is_last) = each(("#", true), ("#%", true), ("##", false))
+  line = part + sheet_model.check_of(part, 1, "", is_last)
+  expect decode_sheet(retyped(line, 0, "Z")) fails :wrong_line(1, 0, none)
 }
 
 test "only the empty save's sheet has a line that's just a check" {
   first = zero_sheet()[..46]
   line = sheet_model.check_of("", 2, first[41..45], true)
-  expect decode_sheet(first + line) fails :wrong_line(2, 46)
+  expect decode_sheet(first + line) fails :wrong_line(2, 46, none)
 }
 
 type Slip = insert(u8, Char) | insert_blank(u8) | change(u8, u8) | drop(u8) | stop(u8)

@@ -1,7 +1,7 @@
 // Sheets as README.md describes them, in the slowest and most obvious way. This shares nothing with
 // the package's sheets but the plain code.
 
-import worldcode { SheetProblem, alphabet }
+import worldcode { SheetProblem, Suggestion, alphabet }
 
 fn salt(number: Int, size: Int) -> Int {
   var z = u64(64 * number + size) *% 0x9e37_79b9_7f4a_7c15
@@ -61,6 +61,20 @@ fn is_line(line: Str, number: Int, previous: Str, is_last: Bool) -> Bool {
   number == 1 or part != ""
 }
 
+// Tries every character at every place.
+fn suggest(line: Str, number: Int, previous: Str, positions: [Size]) -> Suggestion? {
+  for place in 0..line.size {
+    for character in alphabet.chars {
+      changed = "{line[..place]}{character}{line[place + 1..]}"
+      if [true, false].any(is_last => is_line(changed, number, previous, is_last)) {
+        return Suggestion { position: positions[place], character }
+      }
+    }
+  }
+
+  none
+}
+
 pub type Answer = save(List<u8>) | problem(SheetProblem)
 
 pub fn read(typed: Str) -> Answer {
@@ -79,11 +93,12 @@ pub fn read(typed: Str) -> Answer {
   var code = "", previous = "", has_ended = false
   for index, line in lines {
     (number, start) = (index + 1, positions[36 * index])
-    if has_ended { return :problem(:wrong_line(number, start)) }
+    if has_ended { return :problem(:wrong_line(number, start, none)) }
 
     has_ended = is_line(line, number, previous, true)
     if not has_ended and not is_line(line, number, previous, false) {
-      return :problem(:wrong_line(number, start))
+      suggestion = suggest(line, number, previous, positions[36 * index..])
+      return :problem(:wrong_line(number, start, suggestion))
     }
 
     code.add(line[..line.size - 4])
