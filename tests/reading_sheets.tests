@@ -136,3 +136,43 @@ test "a mistyped sheet gets the model's answer" (seed: u32, size: u8, slips: Sli
     expect answer(text) == sheet_model.read(text)
   }
 }
+
+// Sheets with a last line that's only a check, that's short and has spare bits, and that's full.
+fn each_sheet() -> Text {
+  size = each(0, 1, 19, 20, 22, 40)
+  encode_sheet(each(random.new(size).bytes(size), List.filled(size, u8(0))))
+}
+
+test "each wrong character is found, and the true one suggested" {
+  sheet = each_sheet()
+  for at, truth in sheet.char_list() {
+    if truth.is_space() { continue }
+
+    line = at / 46
+    suggestion = Suggestion { position: at, character: truth }
+    for wrong in alphabet.char_list().filter(character => character != truth) {
+      typed = retyped(sheet, at, "{wrong}")
+      for so_far in [typed[..], typed.first_bytes(46 * (line + 1))] {
+        expect decode_sheet(so_far) fails :wrong_line(line + 1, 46 * line, suggestion)
+      }
+    }
+  }
+}
+
+test "each swap of neighbors gets the first one's line, even across a line's end" {
+  bare = without_blanks(each_sheet())
+  for at in 0..bare.size - 1 {
+    if bare[at] == bare[at + 1] { continue }
+
+    typed = retyped(bare, at, "{Char(bare[at + 1])}{Char(bare[at])}")
+    expect answer(typed) is :problem(:wrong_line(line, position, _))
+      and (line, position) == (at / 36 + 1, at / 36 * 36)
+  }
+}
+
+test "a sheet that's cut off at any line's end has a missing line" (save: List<u8>) {
+  lines = encode_sheet(save).lines()
+  for count in 0..lines.size {
+    expect decode_sheet(lines[..count].join("\n")) fails :missing_line(count + 1)
+  }
+}
