@@ -1,8 +1,8 @@
-// A tiny game that shares its map on paper. With no arguments it prints an island and its code.
-// Given a code, it draws that world, or points at what's wrong.
+// A tiny game that shares its map on paper. With no arguments it prints an island and its sheet.
+// Given a sheet, it draws that world, or points at what's wrong.
 
 import printf
-import worldcode { Problem }
+import worldcode { SheetProblem }
 
 const tiles = "~.T^"  // Sea, sand, forest and mountain, at two bits each.
 const map_width = 16
@@ -42,31 +42,52 @@ fn draw(save: [u8]) {
   }
 }
 
-// Eight groups with their spaces, which no terminal should have to wrap.
-const excerpt_size = 40
+// A sheet's line has this many characters, apart from its blanks.
+const line_symbols = 36
 
-// Shows the part of a code that has this position, with one column for each blank.
-fn point_at(position: Size, typed: Str) {
-  column = position % excerpt_size
-  excerpt = typed[position - column..].char_list().first_items(excerpt_size).map(character => {
+// A line as it's written, with its line feed, which no terminal should have to wrap.
+const excerpt_size = 46
+
+// Prints what was typed on one row, with one column for each blank.
+fn show(characters: [Char]) {
+  row = characters.map(character => {
     if character is '\t' | '\r' | '\n' { ' ' } else { character }
   })
 
-  Console.print(printf.replace_control_chars(Text.from_chars(excerpt)))
+  Console.print(printf.replace_control_chars(Text.from_chars(row)).trim_end())
+}
+
+// Shows the part of the text that has this position.
+fn point_at(position: Size, typed: Str) {
+  column = position % excerpt_size
+  show(typed[position - column..].char_list().first_items(excerpt_size))
   Console.print("^".pad_start(column + 1))
 }
 
-fn report(problem: Problem, typed: Str) {
+// The line that starts at this position, however it was spaced.
+fn line_at(start: Size, typed: Str) -> Str {
+  var symbols = 0
+  for end in start..typed.size {
+    if not typed[end].is_space() { symbols += 1 }
+    if symbols == line_symbols { return typed[start..end + 1] }
+  }
+
+  typed[start..]
+}
+
+fn report(problem: SheetProblem, typed: Str) {
   match problem {
-    :stray_character(position, _) | :wrong_ending(position) => point_at(position, typed)
-    :wrong_length(_) => {}
+    :stray_character(position, _) => point_at(position, typed)
+    :wrong_line(_, start, some(likely)) => point_at(likely.position - start, line_at(start, typed))
+    :wrong_line(_, start, none) => show(line_at(start, typed).char_list())
+    :missing_line(_) => {}
   }
 
   Console.print("{problem}")
 }
 
 fn load(typed: Str) -> u8 {
-  save = worldcode.decode(typed) catch problem {
+  save = worldcode.decode_sheet(typed) catch problem {
     report(problem, typed)
     return 1
   }
@@ -81,6 +102,6 @@ fn main() -> u8 {
 
   save = save_map(island)
   draw(save)
-  Console.print(worldcode.encode_spaced(save))
+  Console.print(worldcode.encode_sheet(save))
   0
 }

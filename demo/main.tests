@@ -6,10 +6,37 @@ fn loaded(typed: Str) -> (u8, Text) {
   (status, stdout.out.utf8_lossy())
 }
 
-test "the island's code draws the island" {
-  code = worldcode.encode_spaced(save_map(island))
-  expect code == "##BM ###9 EBBH #9NZ N93# CBWN ###9 BM##"
-  expect loaded(code) == (0, island.map(row => "{row}\n").join(""))
+test "the island's sheet draws the island" {
+  sheet = worldcode.encode_sheet(save_map(island))
+  expect sheet == "##BM ###9 EBBH #9NZ N93# CBWN ###9 BM##  VAZY"
+  expect loaded(sheet) == (0, island.map(row => "{row}\n").join(""))
+}
+
+fn counting_sheet() -> Text {
+  worldcode.encode_sheet(List.filled_by(100, byte => u8(byte)))
+}
+
+test "a suggested character is pointed at in its line" {
+  (status, output) = loaded(counting_sheet().replace("MBSD", "MBSQ"))
+  expect status == 1
+  expect output.lines() == [
+    "9#MK MBSQ 9MQ3 YD%J =@SL @EAP =WW4 KFJV  #AX%",
+    "        ^",
+    "line 3, from character 93, isn't right: character 101 is likely meant to be 'D'",
+  ]
+}
+
+test "a wrong line with no suggestion is shown, wherever its breaks were typed" {
+  typed = counting_sheet().replace("3HBJ", "H3BJ").replace(" ", each(" ", "\n", "\t"))
+  (status, output) = loaded(typed)
+  expect status == 1
+  expect output.lines()
+    == ["H3BJ D9RR 47E% P?#X 4RGK #@A3 7DK3 BAJ?  AMP9", "line 2, from character 47, isn't right"]
+}
+
+test "a line that's too short is shown, and a missing one is only named" {
+  expect loaded(counting_sheet()[..49]) == (1, "3HB\nline 2, from character 47, isn't right\n")
+  expect loaded(counting_sheet()[..46]) == (1, "line 2 is missing\n")
 }
 
 test "a typo is pointed at" {
@@ -17,7 +44,7 @@ test "a typo is pointed at" {
     == (1, "##BM E8BH\n      ^\ncharacter 7, '8', doesn't belong in a code\n")
 }
 
-test "a typo is pointed at in a code of several lines" {
+test "a typo is pointed at in a sheet of several lines" {
   (_, output) = loaded("##BM ###9\nE8BH #9NZ\nN93# CBWN")
   [.., shown, pointer, _] = output.lines() else panic("too few lines")
   expect shown.get(pointer.size - 1) == '8'
@@ -57,24 +84,37 @@ fn pointed_at(typed: Str) -> Char? {
   rows[pointer_row - 1][try rows[pointer_row].find('^')]
 }
 
-// Eight symbols for each gap, so that these change neither a code's ending nor whether its length
-// is possible.
-fn good_symbols(gaps: [u8]) -> Text {
-  gaps.map(gap => "ABCDEFGH" + ["", " ", "\t", "\n", "\r\n", "\r"][gap % 6]).join("")
-}
+fn blank(gap: u8) -> Str { ["", " ", "\t", "\n", "\r\n", "\r"][gap % 6] }
+fn good_symbols(gaps: [u8]) -> Text { gaps.map(gap => "ABCDEFGH" + blank(gap)).join("") }
 
-test "the pointer is under the mistake, however a code is laid out" (
+test "the pointer is under a stray, however a sheet is laid out" (
   gaps_before: List<u8>,
   gaps_after: List<u8>,
 ) {
   (before, after) = (good_symbols(gaps_before), good_symbols(gaps_after))
-  indent = " ".repeat(each(0, 39, 40, 199))
+  indent = " ".repeat(each(0, 39, 40, 45, 46, 199))
   stray = each('8', 'é')
   expect pointed_at("{indent}{before}{stray}{after}") == stray
-  expect pointed_at("{indent}{before}AZ{each("", "\r\n")}") == 'Z'
 }
 
-test "no control character of a pasted code reaches the terminal" {
+test "the pointer is under a wrong character, however a sheet is laid out" (
+  at: u8,
+  gaps: List<u8>,
+) {
+  // This sheet has no Z of its own.
+  var symbols = counting_sheet().char_list().filter(character => not character.is_space())
+  expect not symbols.has('Z')
+  symbols[at % symbols.size] = 'Z'
+
+  var typed = " ".repeat(each(0, 45, 46, 199))
+  for place, symbol in symbols {
+    typed.add("{symbol}{if gaps.is_empty() { "" } else { blank(gaps[place % gaps.size]) }}")
+  }
+
+  expect pointed_at(typed) == 'Z'
+}
+
+test "no control character of a pasted sheet reaches the terminal" {
   control = each('\u{1b}', '\u{7}', '\u{8}', '\u{b}', '\u{7f}', '\u{9b}', '\u{202e}')
   (_, output) = loaded("{each("##BM", "##8M")}{control}[2J")
   expect output.chars.all(character => character == '\n' or not character.is_unsafe_to_print())
