@@ -8,12 +8,13 @@ Add it to your program with `stet add PATH/TO/THIS/FOLDER games/worldcode`.
 import games/worldcode
 
 fn main() {
-  code = worldcode.encode_spaced("my world")
-  Console.print(code)  // ENWK #XVG FAP= @
+  sheet = worldcode.encode_sheet("my world")
+  Console.print(sheet)  // ENWK #XVG FAP= @  9SWP
 
-  for typed in [code, "ENWK #XV6 FAP= @"] {
-    save = worldcode.decode(typed) catch problem {
-      Console.print("{problem}")  // character 9, '6', doesn't belong in a code
+  for typed in [sheet, "ENWK #XVC FAP= @  9SWP"] {
+    save = worldcode.decode_sheet(typed) catch problem {
+      // line 1, from character 1, isn't right: character 9 is likely meant to be 'G'
+      Console.print("{problem}")
       continue
     }
 
@@ -22,12 +23,23 @@ fn main() {
 }
 ```
 
+A save has two forms. A *sheet* has a check on each line, so use it for anything that's copied by
+hand. A plain *code* is shorter, and has no checks.
+
 | Call | What it gives |
 |-|-|
+| `encode_sheet(save)` | The sheet for any bytes, of any length |
+| `decode_sheet(typed)` | The bytes, or it fails with a `SheetProblem` |
 | `encode(save)` | The code for any bytes, of any length |
 | `encode_spaced(save)` | The same code in groups of four, to show a player |
 | `decode(code)` | The bytes, or it fails with a `Problem` |
 | `alphabet` | The thirty-two characters, as for an on-screen keyboard |
+
+| `SheetProblem` | When, taking the first that applies |
+|-|-|
+| `:stray_character(position, character)` | A character doesn't belong. This is the first in the whole text |
+| `:wrong_line(line, position, suggestion)` | This is the first line that isn't right, and the position of its first character. If changing one character would make it right, `suggestion` has that `position` and the `character` to put there |
+| `:missing_line(line)` | The lines before this one are right, and the sheet goes on. A game can tick them off as they're typed |
 
 | `Problem` | When |
 |-|-|
@@ -36,11 +48,14 @@ fn main() {
 | `:wrong_ending(position)` | No code of that length ends with that character |
 
 A position counts from 0 in the text as it was typed, spacing included, and is the same in characters
-and in bytes. A problem's message counts from 1, for the player.
+and in bytes. A problem's message counts from 1, for the player. Lines always count from 1.
+
+**Never try `decode` on text that `decode_sheet` refused.** The plain reader can't tell a sheet from a
+code. It takes the checks for part of the save, and often loads a wrong world with no error.
 
 **A code has no checksum.** One character of the alphabet typed for another, two that are swapped, or
 a skipped line of eight groups nearly always reads as a different save. So can a character that's
-doubled or left out, or a code that's cut short. If that matters, put a checksum in your save.
+doubled or left out, or a code that's cut short. If that matters, use a sheet.
 
 A wrong ending doesn't mean that the last character is the mistake. A character or a group that was
 left out anywhere before it can cause one too, so have the player check the whole code.
@@ -56,9 +71,62 @@ left out anywhere before it can cause one too, so have the player check the whol
 - `decode` skips spaces, tabs and line breaks anywhere. It refuses lower case, since a g or a q may
   be a badly written 9. To allow it, decode `typed.upper_ascii()`, which keeps the positions.
 
+## The sheet
+This is the sheet of the 21 bytes from 0 to 20:
+
+    ###H 7#R7 #M4# F3#A %@9H R4@F %W@% 37HL  YT=R
+    3H  =#NP
+
+- The save's code is cut into parts of 32 characters, of which the last may be shorter. A line is a
+  part in groups of four with one space between, then two spaces, then a check of four characters.
+- One line feed goes between lines, and none at the end. The empty save's sheet is just a check, `34H=`.
+- `decode_sheet` skips spaces, tabs and line breaks anywhere, so a line is the next 36 other
+  characters, or what's left. Only a save's own sheet loads. Whatever follows a full last line is a
+  wrong line, and so is a line that's only partly typed.
+
+### What it catches
+- If the first wrong line has one wrong character, even in its check, the problem always names that
+  line and suggests the true character, even if the later lines aren't typed yet.
+- For two swapped neighbors, it always names the first one's line.
+- A sheet that's cut off at a line's end always has a missing line.
+- Any other slip gets through only by chance, about once in a million, even in a world that's all
+  zeros. That includes skipped or doubled characters, groups and lines, lines out of order, and lines
+  mixed from two sheets. A check is no defense against someone who forges a sheet on purpose.
+
+**A suggestion is a guess where a line has other slips.** About one such line in 500 gets one, and
+taking it can load a wrong world. So have the player compare it with the paper. Reading never makes
+the change itself.
+
+### The check
+It's a CRC of 20 bits, which starts from the check before it. This Python gives it exactly:
+
+```python
+ALPHABET = "#%3479=?@ABCDEFGHJKLMNPQRSTVWXYZ"
+
+def checks(code):  # Takes a save's code, with no spaces, and yields each line's check.
+    parts = [code[at:at + 32] for at in range(0, len(code), 32)] or [""]
+    check = 0
+    for number, part in enumerate(parts, start=1):
+        salt = (64 * number + len(part)) * 0x9E3779B97F4A7C15 % 2**64
+        salt = (salt ^ (salt >> 30)) * 0xBF58476D1CE4E5B9 % 2**64
+        salt = (salt ^ (salt >> 27)) * 0x94D049BB133111EB % 2**64
+        check = (check + (salt >> 44)) % 2**20
+
+        for character in part + "####":
+            for _ in range(5):
+                check *= 2
+                if check >= 2**20:
+                    check ^= 0x1A80CB
+            check ^= ALPHABET.index(character)
+
+        if number == len(parts):
+            check ^= 0xFFFFF
+        yield "".join(ALPHABET[(check >> shift) % 32] for shift in (15, 10, 5, 0))
+```
+
 ## The demo
-It draws an island and prints its code. Given a code, it draws that world, or points at the typo in
-the stretch of forty characters that has it.
+It draws an island and prints its sheet. Given a sheet, it draws that world. If it can't, it points at
+the stray or the suggested character, or else shows the wrong line.
 
     $ stet build demo/main.stet -o tmp/demo
     $ tmp/demo
@@ -67,11 +135,11 @@ the stretch of forty characters that has it.
     ~..TT^^^TTT..~.~
     ~~..TTT^T...~~~~
     ~~~~......~~~~~~
-    ##BM ###9 EBBH #9NZ N93# CBWN ###9 BM##
-    $ tmp/demo '##BM ###9 E8BH #9NZ N93# CBWN ###9 BM##'
-    ##BM ###9 E8BH #9NZ N93# CBWN ###9 BM##
-               ^
-    character 12, '8', doesn't belong in a code
+    ##BM ###9 EBBH #9NZ N93# CBWN ###9 BM##  VAZY
+    $ tmp/demo '##BM ###9 EBB# #9NZ N93# CBWN ###9 BM##  VAZY'
+    ##BM ###9 EBB# #9NZ N93# CBWN ###9 BM##  VAZY
+                 ^
+    line 1, from character 1, isn't right: character 14 is likely meant to be 'H'
 
 ## Speed
 `stet build bench/load.stet -o tmp/load && tmp/load` makes up a million worlds of 80 to 120 bytes, and
@@ -92,6 +160,10 @@ bench/shapes.stet times single calls, at other sizes too. For a world of 80 to 1
 A call allocates only its result, except that a code with other spacing or a problem is also copied.
 A result has room for at least a block, so to keep a great many codes of tiny saves, call
 `shrink_to_fit` on each.
+
+bench/sheets.stet takes the same archive to sheets in 1.0 s, and back in 0.7 s, with either set of
+instructions. A sheet's code goes through the same vector code. Most of the time is in its checks,
+which are worked out a symbol at a time.
 
 ## What's proved, and what's tested
 Proved of `encode`, `encode_spaced` and `decode` themselves, vector code and all, for every input:
