@@ -5,6 +5,7 @@ import masks
 import cpu/simd
 import cpu/simd512
 import ./row
+import ./sheet_format
 
 // Left out are 0 O, 1 I, 2 (like Z), 5 (like S), 6 (like G), 8 (like B) and U (like V).
 pub const characters = "#%3479=?@ABCDEFGHJKLMNPQRSTVWXYZ"
@@ -53,6 +54,7 @@ pub inline fn symbol_of(character: u8) -> u8 {
 // The same for any number of characters, a block at a time.
 pub simd fn symbols_of(code: [u8]) -> List<Symbol> {
   proved require every character in code { has(character) }
+  claim result == sheet_format.values_of(code)
 
   simd512.enable()
   code.map(character => Symbol(symbol_of(character)))

@@ -47,6 +47,14 @@ pub spec fn is_code_of(code: [u8], save: [u8]) -> Bool {
   code.size == code_size(save.size) and every i in 0..code.size { code[i] == character_at(save, i) }
 }
 
+pub spec fn code_of(save: [u8]) -> [u8] {
+  opaque
+
+  claim is_code_of(result, save)
+
+  range_list(0, code_size(save.size)).map(i => character_at(save, i))
+}
+
 // A spaced code has a space after every fourth character, but none at its end.
 pub spec fn spaced_character_at(save: [u8], position: Int) -> u8 {
   require position >= 0

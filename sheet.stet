@@ -5,7 +5,9 @@ import ./alphabet { Symbol }
 import ./check { Bits }
 import ./decoder
 import ./encoder
+import ./format
 import ./problem { SheetProblem, Suggestion }
+import ./sheet_format
 import ./spacing
 
 // How many of the code's symbols a full line has, and how many more its check takes.
@@ -14,6 +16,8 @@ const check_size = 4
 const full_line = full_part + check_size
 
 fn spell(bits: Bits) -> [Ascii; check_size] {
+  claim every k in 0..4 { result[k] == sheet_format.spelled(bits)[k] }
+
   var characters = [Ascii(0); check_size]
   for k in 0..check_size {
     characters[k] = alphabet.character_of(Symbol((bits >> (15 - 5 * k)) % 32))
@@ -22,23 +26,43 @@ fn spell(bits: Bits) -> [Ascii; check_size] {
   characters
 }
 
+// Takes the line's part of the code already in groups.
+fn add_line(edit sheet: List<Ascii>, groups: [Ascii], bits: Bits) {
+  spec check = sheet_format.spelled(bits)
+  claim sheet == old sheet + if groups.size == 0 { check } else { groups + [' ', ' '] + check }
+
+  sheet.extend(groups)
+  if not groups.is_empty() { sheet.extend([' ', ' ']) }
+  sheet.extend(spell(bits))
+}
+
 pub fn write(save: [u8]) -> List<Ascii> {
-  symbols = alphabet.symbols_of(encoder.encode(save))
+  spec code = format.code_of(save)
+  claim result == sheet_format.sheet_of(code)
+
+  bare = encoder.encode(save)
+  prove bare == code
+  symbols = alphabet.symbols_of(bare)
   spaced = encoder.encode_spaced(save)
+  prove spaced == sheet_format.grouped(code)
   line_count = max(symbols.size.ceil_div(full_part), 1)
 
   var sheet = List<Ascii>(), previous: Bits = 0
   sheet.reserve_exact(spaced.size + 6 * line_count)
   for index in 0..line_count {
+    invariant previous == sheet_format.check_of(code, index - 1)
+    invariant sheet == sheet_format.written_lines(code, index)
+
     part = symbols[full_part * index..].first_items(full_part)
+    prove part == sheet_format.values_of(sheet_format.piece(code, 32, index))
     start = check.seed(previous, index + 1, part.size)
     previous = check.for_line(start, part, is_last: index + 1 == line_count)
 
     // A full line's groups take forty characters of the spaced code, with the space after them.
+    groups = spaced[40 * index..][..spacing.spaced_size(part.size)]
+    prove groups == sheet_format.grouped(sheet_format.piece(code, 32, index))
     if index > 0 { sheet.push('\n') }
-    sheet.extend(spaced[40 * index..][..spacing.spaced_size(part.size)])
-    if not part.is_empty() { sheet.extend([' ', ' ']) }
-    sheet.extend(spell(previous))
+    add_line(edit sheet, groups, previous)
   }
 
   sheet

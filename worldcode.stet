@@ -12,6 +12,7 @@ import ./format
 import ./plain
 import ./problem
 import ./sheet
+import ./sheet_format
 
 pub type Problem = problem.Problem
 pub type SheetProblem = problem.SheetProblem
@@ -55,7 +56,12 @@ pub fn decode(code: Str) -> List<u8> fails Problem {
 
 // Returns the save's code in lines of thirty-two characters, each followed by a check of four. This
 // is the form for paper, since a slip in copying it is caught.
-pub fn encode_sheet(save: [u8]) -> Text { Text.of(sheet.write(save)) }
+pub fn encode_sheet(save: [u8]) -> Text {
+  claim never panics
+  claim result.bytes == sheet_format.sheet_of(format.code_of(save))
+
+  Text.of(sheet.write(save))
+}
 
 // Returns the save that a sheet stands for. Spaces, tabs and line breaks are skipped anywhere.
 // Never try `decode` on a sheet that this refuses, since it may load the checks as part of a world.
