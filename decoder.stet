@@ -200,6 +200,9 @@ const allowed = ascii_set_where(character => alphabet.has(character) or spacing.
 
 // Returns the position of the first character that's neither a symbol nor a blank, and which it is.
 pub inline fn first_stray(code: Str) -> (Size, Char)? {
+  claim (result is none) == format.has_no_stray(code)
+  claim if result is some((at, stray)) { format.is_problem_of(:stray_character(at, stray), code) }
+
   position = code.bytes.skip(0, allowed)
   if position == code.size { return none }
 

@@ -8,6 +8,7 @@ import ./encoder
 import ./format
 import ./problem { SheetProblem, Suggestion }
 import ./sheet_format
+import ./sheet_lemmas
 import ./spacing
 
 // How many of the code's symbols a full line has, and how many more its check takes.
@@ -73,6 +74,8 @@ type Verdict = goes_on | last | wrong
 
 // Whether a code can end with this part. Only the empty save's sheet has a line with no part.
 fn can_end_with(part: [Symbol], number: Size) -> Bool {
+  claim result == sheet_format.can_end_with(part, number)
+
   last = part.last() else return number == 1
   spare_bits = 5 * part.size % 8
   decoder.is_possible_length(part.size) and last % (1 << spare_bits) == 0
@@ -85,6 +88,9 @@ fn remainder_of(line: [Symbol], number: Size, previous: Bits) -> Bits {
 }
 
 fn judge(line: [Symbol], number: Size, previous: Bits) -> Verdict {
+  claim (result is :goes_on) == sheet_format.is_line(line, number, previous, false)
+  claim (result is :last) == sheet_format.is_line(line, number, previous, true)
+
   if line.size < check_size { return :wrong }
 
   part = line[..line.size - check_size]
@@ -93,24 +99,57 @@ fn judge(line: [Symbol], number: Size, previous: Bits) -> Verdict {
   if remainder == check.last_mark and can_end_with(part, number) { :last } else { :wrong }
 }
 
-// Returns the place and the symbol that would make a wrong line right, if there are any.
-fn find_mend(line: [Symbol], number: Size, previous: Bits) -> (Size, Symbol)? {
-  if line.size < check_size { return none }
+// A place in a wrong line, and the symbol there that would make it right.
+type Mend = (Size, Symbol)
 
-  remainder = remainder_of(line, number, previous)
-  for wanted in [Bits(0), check.last_mark] {
-    (place, change) = check.locate(remainder ^ wanted, line.size) else continue
-
-    // The right remainder isn't enough, since the line's size or its ending may still be wrong.
-    var mended = copy line
-    mended[place] ^= change
-    if judge(mended, number, previous) is not :wrong { return (place, mended[place]) }
+fn find_mend(line: [Symbol], number: Size, previous: Bits) -> Mend? {
+  proved require line.size <= full_line
+  claim if result is some((place, symbol)) {
+    place < line.size and sheet_format.is_right(line.with_item_at(place, symbol), number, previous)
   }
 
-  none
+  claim if result is none { not sheet_format.can_be_mended(line, number, previous) }
+
+  if line.size < check_size { return none }
+  mend_to(line, number, previous, is_last: false)
+    else mend_to(line, number, previous, is_last: true)
 }
 
-fn wrong_line(typed: Str, index: Size, mend: (Size, Symbol)?) -> SheetProblem {
+// The same, for just one kind of line.
+fn mend_to(line: [Symbol], number: Size, previous: Bits, is_last: Bool) -> Mend? {
+  proved require check_size <= line.size <= full_line
+  claim if result is some((place, symbol)) {
+    place < line.size and sheet_format.is_right(line.with_item_at(place, symbol), number, previous)
+  }
+
+  claim if result is none { not sheet_format.can_become(line, number, previous, is_last) }
+
+  wanted = if is_last { check.last_mark } else { 0 }
+  difference = remainder_of(line, number, previous) ^ wanted
+  proof sheet_lemmas.a_mend_makes_up_the_difference(line, number, previous, is_last)
+  (place, change) = try check.locate(difference, line.size)
+  proof sheet_lemmas.no_other_mend_does(line, number, previous, is_last, place, change)
+
+  // The right remainder isn't enough, since the line's size or its ending may still be wrong.
+  var mended = copy line
+  mended[place] ^= change
+  prove mended == line.with_item_at(place, line[place] ^ change)
+  if judge(mended, number, previous) is :wrong { none } else { (place, mended[place]) }
+}
+
+fn wrong_line(typed: Str, index: Size, mend: Mend?) -> SheetProblem {
+  spec size = format.without_blanks(typed).size
+  proved require full_line * index < size
+  proved require if mend is some((place, _)) { full_line * index + place < size }
+  claim result is :wrong_line(line, position, suggestion)
+    and line == index + 1
+    and sheet_format.is_position_of(position, typed, 36 * index)
+    and (suggestion is none) == (mend is none)
+    and if mend is some((place, symbol)) and suggestion is some(likely) {
+      sheet_format.is_position_of(likely.position, typed, 36 * index + place)
+        and Int(likely.character) == format.alphabet[symbol]
+    }
+
   start = full_line * index
   suggestion = mend.map(((place, symbol)) => Suggestion {
     position: spacing.position_of(typed, start + place),
@@ -121,6 +160,11 @@ fn wrong_line(typed: Str, index: Size, mend: (Size, Symbol)?) -> SheetProblem {
 }
 
 pub fn read(typed: Str) -> List<u8> fails SheetProblem {
+  spec unspaced = format.without_blanks(typed)
+  claim succeeds == (format.has_no_stray(typed) and sheet_format.is_sheet(unspaced))
+  claim if succeeds { format.is_save_of(result, sheet_format.code_in(unspaced)) }
+  claim if fails problem { sheet_format.is_problem_of(problem, typed) }
+
   if decoder.first_stray(typed) is some((position, character)) {
     fail SheetProblem.stray_character(position, character)
   }
@@ -132,7 +176,13 @@ pub fn read(typed: Str) -> List<u8> fails SheetProblem {
   var code = List<u8>(), previous: Bits = 0
   code.reserve_exact(bare.size)
   for index in 0..line_count {
+    invariant sheet_format.goes_on_after(bare, index)
+    invariant previous == sheet_format.check_before(bare, index)
+    invariant code.size == 32 * index
+      and every i in 0..code.size { code[i] == bare[i + i / 32 * 4] }
+
     line = symbols[full_line * index..].first_items(full_line)
+    prove line == sheet_format.line_at(bare, index)
     verdict = judge(line, index + 1, previous)
     if verdict is :wrong {
       fail wrong_line(typed, index, find_mend(line, index + 1, previous))
@@ -141,6 +191,8 @@ pub fn read(typed: Str) -> List<u8> fails SheetProblem {
     code.extend(bare[full_line * index..][..line.size - check_size])
     if verdict is :last {
       if index + 1 < line_count { fail wrong_line(typed, index + 1, none) }
+      prove code == sheet_format.code_in(bare)
+      proof sheet_lemmas.a_sheet_holds_a_code(bare)
       return decoder.read_bare(code) else panic("right lines make a code")
     }
 

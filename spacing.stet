@@ -8,6 +8,7 @@ import cpu/simd512
 import ./format
 import ./lemmas
 import ./row
+import ./sheet_format
 
 const blanks = " \t\r\n"
 
@@ -147,8 +148,14 @@ pub simd fn remove(code: [u8]) -> List<u8> {
 
 // Returns where a character was typed, given its index in the text with no blanks.
 pub fn position_of(typed: [u8], index: Size) -> Size {
+  proved require index < format.without_blanks(typed).size
+  claim never panics
+  claim sheet_format.is_position_of(result, typed, index)
+
   var seen = 0
   for position, character in typed {
+    invariant seen == format.without_blanks(typed[..position]).size and seen <= index
+
     if has(character) { continue }
     if seen == index { return position }
     seen += 1

@@ -65,4 +65,15 @@ pub fn encode_sheet(save: [u8]) -> Text {
 
 // Returns the save that a sheet stands for. Spaces, tabs and line breaks are skipped anywhere.
 // Never try `decode` on a sheet that this refuses, since it may load the checks as part of a world.
-pub fn decode_sheet(typed: Str) -> List<u8> fails SheetProblem { sheet.read(typed) }
+pub fn decode_sheet(typed: Str) -> List<u8> fails SheetProblem {
+  claim never panics
+  claim terminates
+
+  // Every sheet is read, whatever its blanks, and anything else gets the problem that describes it.
+  spec bare = format.without_blanks(typed)
+  claim succeeds == (format.has_no_stray(typed) and sheet_format.is_sheet(bare))
+  claim if succeeds { format.is_save_of(result, sheet_format.code_in(bare)) }
+  claim if fails problem { sheet_format.is_problem_of(problem, typed) }
+
+  sheet.read(typed)
+}
