@@ -3,7 +3,9 @@
 
 import ./format { without_blanks }
 import ./lemmas
-import ./worldcode { alphabet, decode, encode, encode_spaced }
+import ./sheet_format
+import ./sheet_lemmas
+import ./worldcode { alphabet, decode, decode_sheet, encode, encode_sheet, encode_spaced }
 
 // Rule 1: decoding a code gives back exactly its save, whether it's bare or spaced.
 pub fn decoding_gives_back_the_save(save: [u8]) -> Bool {
@@ -90,5 +92,36 @@ pub proof fn a_wrong_ending_is_wrong(typed: Str, save: [u8]) {
     if code[code.size - 1] == typed[position] {
       lemmas.the_last_symbol_decides_the_ending(bare, code)
     }
+  }
+}
+
+// Rule 7: reading a sheet gives back exactly its save, however it's spaced.
+pub proof fn reading_a_sheet_gives_back_the_save(save: [u8], typed: Str) {
+  require without_blanks(typed) == without_blanks(encode_sheet(save))
+  claim decode_sheet(typed) == save
+
+  lemmas.reading_undoes_writing(format.code_of(save), save)
+  sheet_lemmas.reading_undoes_writing(format.code_of(save))
+}
+
+// Rule 5: apart from blanks, the only text that's read as a save is that save's sheet.
+pub proof fn a_save_has_one_sheet(typed: Str) {
+  claim if decode_sheet(typed) returns save {
+    without_blanks(typed) == without_blanks(encode_sheet(save))
+  }
+
+  if decode_sheet(typed) returns save {
+    bare = without_blanks(typed)
+    sheet_lemmas.a_sheet_holds_a_code(bare)
+    lemmas.writing_undoes_reading(sheet_format.code_in(bare), save)
+    prove format.code_of(save) == sheet_format.code_in(bare)
+    sheet_lemmas.writing_undoes_reading(bare)
+  }
+}
+
+// Rule 4: a stray in a sheet is named just as it is in a code, before any other problem.
+pub proof fn a_stray_in_a_sheet_is_named(typed: Str) {
+  claim if decode(typed) fails :stray_character(position, character) {
+    decode_sheet(typed) fails :stray_character(at, stray) and at == position and stray == character
   }
 }
