@@ -3,8 +3,9 @@
 
 import ./format { without_blanks }
 import ./lemmas
-import ./sheet_format
+import ./sheet_format { is_position_of }
 import ./sheet_lemmas
+import ./slip_lemmas
 import ./worldcode { alphabet, decode, decode_sheet, encode, encode_sheet, encode_spaced }
 
 // Rule 1: decoding a code gives back exactly its save, whether it's bare or spaced.
@@ -124,4 +125,67 @@ pub proof fn a_stray_in_a_sheet_is_named(typed: Str) {
   claim if decode(typed) fails :stray_character(position, character) {
     decode_sheet(typed) fails :stray_character(at, stray) and at == position and stray == character
   }
+}
+
+// Rule 8: if the first wrong line has one wrong character, the problem names that line, and
+// suggests the true character there. Any symbols may follow the line, or none.
+pub proof fn a_wrong_character_is_found(save: [u8], typed: Str, at: Size) {
+  spec sheet = without_blanks(encode_sheet(save))
+  spec bare = without_blanks(typed)
+  spec line_end = min(36 * (at / 36 + 1), sheet.size)
+
+  require format.has_no_stray(typed), at < sheet.size
+  require min(36 * (at / 36 + 1), bare.size) == line_end
+  require every i in 0..line_end { (bare[i] != sheet[i]) == (i == at) }
+
+  claim decode_sheet(typed) fails :wrong_line(line, start, some(likely))
+    and line == at / 36 + 1
+    and is_position_of(start, typed, at / 36 * 36)
+    and is_position_of(likely.position, typed, at)
+    and Int(likely.character) == sheet[at]
+
+  lemmas.reading_undoes_writing(format.code_of(save), save)
+  sheet_lemmas.reading_undoes_writing(format.code_of(save))
+  slip_lemmas.a_small_slip_makes_a_wrong_line(sheet, typed, at, at)
+  if decode_sheet(typed) fails :wrong_line(_, _, suggestion) {
+    slip_lemmas.the_truth_is_suggested(sheet, typed, at, suggestion)
+  }
+}
+
+// Rule 8: if two neighbors that differ are swapped, even across a line's end, the problem names the
+// first one's line.
+pub proof fn a_swap_is_found(save: [u8], typed: Str, at: Size) {
+  spec sheet = without_blanks(encode_sheet(save))
+
+  require at + 1 < sheet.size, sheet[at] != sheet[at + 1]
+  require without_blanks(typed)
+    == sheet.with_item_at(at, sheet[at + 1]).with_item_at(at + 1, sheet[at])
+
+  claim decode_sheet(typed) fails :wrong_line(line, start, _)
+    and line == at / 36 + 1
+    and is_position_of(start, typed, at / 36 * 36)
+
+  lemmas.reading_undoes_writing(format.code_of(save), save)
+  sheet_lemmas.reading_undoes_writing(format.code_of(save))
+  prove every character in without_blanks(typed) { format.is_symbol(character) }
+  slip_lemmas.a_small_slip_makes_a_wrong_line(
+    sheet,
+    typed,
+    at,
+    if at % 36 == 35 { at } else { at + 1 },
+  )
+}
+
+// Rule 9: a sheet that's cut off at a line's end is missing the next line.
+pub proof fn a_cut_is_found(save: [u8], typed: Str, lines: Size) {
+  spec sheet = without_blanks(encode_sheet(save))
+
+  require 36 * lines < sheet.size, without_blanks(typed) == sheet[..36 * lines]
+
+  claim decode_sheet(typed) fails :missing_line(line) and line == lines + 1
+
+  lemmas.reading_undoes_writing(format.code_of(save), save)
+  sheet_lemmas.reading_undoes_writing(format.code_of(save))
+  prove every character in without_blanks(typed) { format.is_symbol(character) }
+  slip_lemmas.a_cut_leaves_a_missing_line(sheet, typed, lines)
 }
