@@ -62,12 +62,7 @@ pub fn remainder(start: Bits, symbols: [Symbol]) -> Bits {
   claim result == check_format.remainder(start, symbols)
 
   var bits = start
-  for at, symbol in symbols {
-    invariant bits == check_format.remainder(start, symbols[..at])
-
-    bits = shift(bits) ^ u32(symbol)
-  }
-
+  for symbol in symbols { bits = shift(bits) ^ u32(symbol) }
   bits
 }
 
@@ -113,17 +108,9 @@ pub fn locate(difference: Bits, line_size: Size) -> (Size, Symbol)? {
       (check_format.effect(bits, after) == difference) == (bits == change)
     }
 
-    invariant every fewer in 0..after {
-      every bits: Bits {
-        if bits < 32 { check_format.effect(bits, fewer) != difference }
-      }
-    }
-
     if change < 32 { return (line_size - 1 - after, Symbol(change)) }
     prove every bits: Bits {
       check_format.effect(bits, after + 1) == check_format.effect(check_format.shifted(bits), after)
-    } by {
-      check_lemmas.shifts_come_in_any_order(bits, after)
     }
 
     earlier = unshift(change)

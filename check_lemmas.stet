@@ -9,6 +9,7 @@ proof fn doubling_is_linear(one: Bits, other: Bits) {
 proof fn shifting_is_linear(one: Bits, other: Bits) {
   claim shifted(one ^ other) == shifted(one) ^ shifted(other)
 
+  // One step for each of a symbol's five bits.
   doubling_is_linear(one, other)
   doubling_is_linear(doubled(one), doubled(other))
   doubling_is_linear(doubled(doubled(one)), doubled(doubled(other)))
@@ -33,9 +34,6 @@ proof fn one_more_symbol(bits: Bits, change: Bits, symbol: Symbol) {
 
   shifting_is_linear(bits, change)
   prove shifted(change) == 32 * change by bits
-  prove every high: Bits {
-    (high ^ (32 * change)) ^ u32(symbol) == high ^ (32 * change + u32(symbol))
-  } by bits
 }
 
 proof fn four_symbols_join(bits: Bits, a: Symbol, b: Symbol, c: Symbol, d: Symbol) {
@@ -60,6 +58,8 @@ pub proof fn the_remainder_tests_the_check(start: Bits, line: [Symbol], is_last:
   prove remainder(start, line[..n + 1]) == shifted(bits) ^ u32(line[n])
   prove remainder(start, line[..n + 2])
     == shifted(remainder(start, line[..n + 1])) ^ u32(line[n + 1])
+
+  // After the third of the check's symbols, only the last is left.
   prove remainder(start, line[..n + 3])
     == shifted(remainder(start, line[..n + 2])) ^ u32(line[n + 2])
   prove remainder(start, line) == shifted(remainder(start, line[..n + 3])) ^ u32(line[n + 3])
@@ -83,11 +83,6 @@ pub proof fn one_change(start: Bits, line: [Symbol], changed: [Symbol], place: I
       effect(u32(line[place] ^ changed[place]), last - 1 - place),
     )
   }
-}
-
-pub proof fn shifts_come_in_any_order(change: Bits, after: Int) {
-  require after >= 0
-  claim effect(shifted(change), after) == effect(change, after + 1)
 }
 
 // `effect` as a loop of a fixed length, which a proof by bits can follow.

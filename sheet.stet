@@ -133,7 +133,6 @@ fn mend_to(line: [Symbol], number: Size, previous: Bits, is_last: Bool) -> Mend?
   // The right remainder isn't enough, since the line's size or its ending may still be wrong.
   var mended = copy line
   mended[place] ^= change
-  prove mended == line.with_item_at(place, line[place] ^ change)
   if judge(mended, number, previous) is :wrong { none } else { (place, mended[place]) }
 }
 

@@ -65,7 +65,6 @@ pub proof fn no_other_mend_does(
     other = line[at] ^ symbol
     check_lemmas.effects_differ(other, line.size - 1 - at, change, line.size - 1 - place)
     prove effect(u32(other), line.size - 1 - at) == effect(u32(change), line.size - 1 - place)
-    prove other == change and (change == 0 or at == place)
     prove symbol == line[at] ^ change
   }
 }
@@ -86,8 +85,6 @@ pub proof fn a_sheet_holds_a_code(bare: [u8]) {
   last = (bare.size - 1) / 36
   (line, code) = (line_at(bare, last), code_in(bare))
   prove line.size >= 4 and can_end_with(line[..line.size - 4], last + 1)
-  prove code.size == 32 * last + line.size - 4
-  prove values_of(piece(code, 32, last)) == line[..line.size - 4]
   the_last_part_decides(code, last)
 }
 
@@ -123,7 +120,6 @@ proof fn a_written_line_adds_only_blanks(code: [u8], index: Int) {
   (part, check) = (piece(code, 32, index), spelled(check_of(code, index)))
   layout.gaps_are_the_blanks(grouped(part), true)
   prove without_blanks(grouped(part)) == part
-  prove are_symbols(check)
   prove without_blanks(check) == check
 }
 
@@ -140,7 +136,6 @@ proof fn written_lines_add_only_blanks(code: [u8], count: Int) {
     written_lines_add_only_blanks(code, count - 1)
     a_written_line_adds_only_blanks(code, count - 1)
     before = without_blanks(written_lines(code, count - 1))
-    prove bare == before + bare_line(code, count - 1)
     prove before.size == 36 * (count - 1)
     prove every index in 0..count - 1 { piece(bare, 36, index) == piece(before, 36, index) }
     prove piece(bare, 36, count - 1) == bare_line(code, count - 1)
@@ -162,14 +157,13 @@ proof fn the_next_line(bare: [u8], code: [u8], index: Int) {
 
   if index > 0 {
     prove piece(bare, 36, index - 1) == bare_line(code, index - 1)
-    prove bare[36 * index - 4..36 * index] == spelled(check_of(code, index - 1))
     a_check_has_one_spelling(check_of(code, index - 1), bare[36 * index - 4..36 * index])
   }
 
+  // The reader starts from the same check as the writer did.
   prove check_before(bare, index) == check_of(code, index - 1)
   (line, check) = (line_at(bare, index), piece(bare, 36, index)[part.size..])
   prove line.size == part.size + 4 and line[..part.size] == values_of(part)
-  prove piece(bare, 36, index) == part + check
   start = seed(check_of(code, index - 1), index + 1, part.size)
   check_lemmas.the_remainder_tests_the_check(start, line, is_last)
   a_check_has_one_spelling(check_of(code, index), check)
@@ -191,10 +185,8 @@ pub proof fn reading_undoes_writing(code: [u8]) {
     the_next_line(bare, code, index)
   }
 
-  prove (bare.size + 35) / 36 == line_count(code)
   prove every i in 0..code.size { bare[i + i / 32 * 4] == code[i] } by {
     prove piece(bare, 36, i / 32) == bare_line(code, i / 32)
-    prove piece(bare, 36, i / 32)[i % 32] == piece(code, 32, i / 32)[i % 32]
   }
 }
 
@@ -223,11 +215,9 @@ pub proof fn writing_undoes_reading(bare: [u8]) {
 
   code = code_in(bare)
   written = without_blanks(sheet_of(code))
-  a_sheet_holds_a_code(bare)
   written_lines_add_only_blanks(code, line_count(code))
   right_lines_are_as_written(bare, line_count(code))
   prove every i in 0..bare.size { written[i] == bare[i] } by {
     prove piece(written, 36, i / 36) == piece(bare, 36, i / 36)
-    prove piece(written, 36, i / 36)[i % 36] == piece(bare, 36, i / 36)[i % 36]
   }
 }
