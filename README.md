@@ -79,7 +79,8 @@ This is the sheet of the 21 bytes from 0 to 20:
 
 - The save's code is cut into parts of 32 characters, of which the last may be shorter. A line is a
   part in groups of four with one space between, then two spaces, then a check of four characters.
-- One line feed goes between lines, and none at the end. The empty save's sheet is just a check, `34H=`.
+- One line feed goes between lines, and none at the end. The empty save's sheet is just a check,
+  which is `34H=`.
 - `decode_sheet` skips spaces, tabs and line breaks anywhere, so a line is the next 36 other
   characters, or what's left. Only a save's own sheet loads. Whatever follows a full last line is a
   wrong line, and so is a line that's only partly typed.
@@ -93,7 +94,7 @@ This is the sheet of the 21 bytes from 0 to 20:
   zeros. That includes skipped or doubled characters, groups and lines, lines out of order, and lines
   mixed from two sheets. A check is no defense against someone who forges a sheet on purpose.
 
-**A suggestion is a guess where a line has other slips.** About one such line in 500 gets one, and
+**A suggestion is a guess where a line has other slips.** About one garbled line in 500 gets one, and
 taking it can load a wrong world. So have the player compare it with the paper. Reading never makes
 the change itself.
 
@@ -157,13 +158,14 @@ bench/shapes.stet times single calls, at other sizes too. For a world of 80 to 1
 | `decode`, with one space or line break between groups | 28 ns | 52 ns |
 | `decode`, with other spacing, such as lines that end in CR LF | 63 ns | 108 ns |
 
-A call allocates only its result, except that a code with other spacing or a problem is also copied.
-A result has room for at least a block, so to keep a great many codes of tiny saves, call
+Each of those allocates only its result, except that a code with other spacing or a problem is also
+copied. A result has room for at least a block, so to keep a great many codes of tiny saves, call
 `shrink_to_fit` on each.
 
-bench/sheets.stet takes the same archive to sheets in 1.0 s, and back in 0.7 s, with either set of
+bench/sheets.stet takes the same archive to sheets in 0.9 s, and back in 0.6 s, with either set of
 instructions. A sheet's code goes through the same vector code. Most of the time is in its checks,
-which are worked out a symbol at a time.
+which are worked out a symbol at a time. Both calls make working copies of the code, so a round trip
+of a 1 GB save took 14 s and 9 GB of memory in all.
 
 ## What's proved, and what's tested
 Proved of `encode`, `encode_spaced` and `decode` themselves, vector code and all, for every input:
@@ -180,8 +182,22 @@ Proved of `encode`, `encode_spaced` and `decode` themselves, vector code and all
   that many. A wrong ending gives the last symbol's position, and no code of that length ends with it.
 - None of the three panics, and nor does writing a problem's message. `decode` always ends.
 
-Those claims are in worldcode.stet, proved.stet and problem.stet, and format.stet defines their
-terms. The other claims, with layout.stet and lemmas.stet, are steps toward them.
+Proved in the same way of `encode_sheet` and `decode_sheet`:
+- `encode_sheet` writes the layout and the checks that sheet_format.stet and check_format.stet define.
+- Reading a save's sheet gives back the save, whatever its length and its spacing. Apart from
+  spacing, no other text is read as that save.
+- Any other text gets the first problem that applies, with the right line and position. A stray is
+  named just as it is in a code. A wrong line has a suggestion just when changing one character would
+  make it right, unless it follows the last line, when it has none.
+- If the first wrong line has one of the alphabet's characters in place of another, the problem names
+  that line and suggests the true character at its position, whether or not later lines are typed.
+- If two different neighbors are swapped, the problem names the first one's line.
+- A sheet that's cut off at a line's end is missing the next line.
+- Neither call panics, and nor does writing a problem's message. `decode_sheet` always ends.
+
+Those claims are in worldcode.stet, proved.stet and problem.stet, and the three files whose names end
+in format.stet define their terms. The other claims, with layout.stet and the files of lemmas, are
+steps toward them.
 
 The proofs are about the source. They take on trust the compiler, and the claims of Stet's standard
 library, which has the vector operations. They also assume that memory doesn't run out.
@@ -190,9 +206,15 @@ Only tested:
 - That the built code does the same on the processor's real vector instructions. test/archive.sh runs
   it with and without AVX-512, on round trips and typos for a million worlds, and a round trip of
   20 MB. For codes of 1 to 200 symbols, in four layouts, it also tries each last symbol, and each
-  ASCII stray and five others at each place. That has only been run on x86-64.
+  ASCII stray and five others at each place. test/sheets.sh does the round trips and a typo each
+  for sheets. Both have only been run on x86-64.
+- That other slips in a sheet get through about once in a million. test/slips.sh makes a million each
+  of eleven kinds, in worlds of zeros, of a few bits and of noise, and allows five of each kind
+  through. Today just one gets through in all.
+- That sheets are the ones that this page describes, against a slow model and some known sheets.
 - That no two characters look alike, against a short list of mix-ups that was written along with the
-  alphabet. It lets some pairs through (see NOTES.md), and nobody's handwriting has been tried.
+  alphabet. It lets some pairs through, such as D and Q, which only a sheet catches. Nobody's
+  handwriting has been tried.
 - That the bits are grouped as in base32, against the examples of RFC 4648.
 - What the messages say, including that they count from 1, and the demo.
 
