@@ -37,9 +37,16 @@ fn add_line(edit sheet: List<Ascii>, groups: [Ascii], bits: Bits) {
   sheet.extend(spell(bits))
 }
 
-pub fn write(save: [u8]) -> List<Ascii> {
+fn add_number(edit sheet: List<Ascii>, number: Size) {
+  claim sheet == old sheet + decimal(number) + [':', ' ']
+
+  for character in "{number}: ".bytes { sheet.push(Ascii(character)) }
+}
+
+pub fn write(save: [u8], is_numbered: Bool) -> List<Ascii> {
   spec code = format.code_of(save)
-  claim result == sheet_format.sheet_of(code)
+  claim result
+    == if is_numbered { sheet_format.numbered_sheet_of(code) } else { sheet_format.sheet_of(code) }
 
   bare = encoder.encode(save)
   prove bare == code
@@ -52,7 +59,12 @@ pub fn write(save: [u8]) -> List<Ascii> {
   sheet.reserve_exact(spaced.size + 6 * line_count)
   for index in 0..line_count {
     invariant previous == sheet_format.check_of(code, index - 1)
-    invariant sheet == sheet_format.written_lines(code, index)
+    invariant sheet
+      == if is_numbered {
+        sheet_format.numbered_lines(code, index)
+      } else {
+        sheet_format.written_lines(code, index)
+      }
 
     part = symbols[full_part * index..].first_items(full_part)
     prove part == sheet_format.values_of(sheet_format.piece(code, 32, index))
@@ -63,6 +75,7 @@ pub fn write(save: [u8]) -> List<Ascii> {
     groups = spaced[40 * index..][..spacing.spaced_size(part.size)]
     prove groups == sheet_format.grouped(sheet_format.piece(code, 32, index))
     if index > 0 { sheet.push('\n') }
+    if is_numbered { add_number(edit sheet, index + 1) }
     add_line(edit sheet, groups, previous)
   }
 

@@ -69,6 +69,15 @@ pub spec fn written_lines(code: [u8], count: Int) -> [u8] {
 
 pub spec fn sheet_of(code: [u8]) -> [u8] { written_lines(code, line_count(code)) }
 
+pub spec fn numbered_lines(code: [u8], count: Int) -> [u8] {
+  if count <= 0 { return [] }
+
+  line = decimal(count) + [':', ' '] + written_line(code, count - 1)
+  if count == 1 { line } else { numbered_lines(code, count - 1) + ['\n'] + line }
+}
+
+pub spec fn numbered_sheet_of(code: [u8]) -> [u8] { numbered_lines(code, line_count(code)) }
+
 // Reading goes the other way, from a text with no blanks. The laws in proved.stet show that it
 // accepts just what's written.
 pub spec fn line_at(bare: [u8], index: Int) -> [Symbol] { values_of(piece(bare, 36, index)) }

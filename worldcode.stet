@@ -60,7 +60,16 @@ pub fn encode_sheet(save: [u8]) -> Text {
   claim never panics
   claim result.bytes == sheet_format.sheet_of(format.code_of(save))
 
-  Text.of(sheet.write(save))
+  Text.of(sheet.write(save, is_numbered: false))
+}
+
+// Returns the same sheet with each line begun by its number, as in "1: ", so that a player can find
+// the line that a problem names.
+pub fn encode_numbered_sheet(save: [u8]) -> Text {
+  claim never panics
+  claim result.bytes == sheet_format.numbered_sheet_of(format.code_of(save))
+
+  Text.of(sheet.write(save, is_numbered: true))
 }
 
 // Returns the save that a sheet stands for. Spaces, tabs and line breaks are skipped anywhere.

@@ -50,6 +50,12 @@ pub fn write(save: [u8]) -> Text {
   lines.join("\n")
 }
 
+pub fn write_numbered(save: [u8]) -> Text {
+  var lines = List<Text>()
+  for index, line in write(save).lines() { lines.push("{index + 1}: {line}") }
+  lines.join("\n")
+}
+
 // Whether some save's sheet has this line here, either as its last or with more to come.
 fn is_line(line: Str, number: Int, previous: Str, is_last: Bool) -> Bool {
   if line.size < 4 { return false }

@@ -1,5 +1,5 @@
 import random
-import worldcode { encode_sheet }
+import worldcode { encode_numbered_sheet, encode_sheet }
 import ./sheet_model
 
 // These were worked out by another program. Sheets on paper depend on their never changing.
@@ -39,5 +39,31 @@ test "a save of each length up to six lines gets the model's sheet" (seed: u32) 
   for size in 0..=120 {
     save = rng.bytes(size)
     expect encode_sheet(save) == sheet_model.write(save)
+    expect encode_numbered_sheet(save) == sheet_model.write_numbered(save)
   }
+}
+
+test "a known save has a known numbered sheet" {
+  expect encode_numbered_sheet([]) == "1: 34H="
+  expect encode_numbered_sheet("my world") == "1: ENWK #XVG FAP= @  9SWP"
+
+  counting = encode_numbered_sheet(List.filled_by(100, byte => u8(byte)))
+  expect counting.size == 244
+  expect counting == """
+    1: ###H 7#R7 #M4# F3#A %@9H R4@F %W@% 37HL  YT=R
+    2: 3HBJ D9RR 47E% P?#X 4RGK #@A3 7DK3 BAJ?  AMP9
+    3: 9#MK MBSD 9MQ3 YD%J =@SL @EAP =WW4 KFJV  #AX%
+    4: ?HYL WGT# @9%7 =J39 @S4M HKBB AE=7 TLKG  @HLJ
+    5: B%@N 7MTM BNC9 FP3S CAEN RQBY CXH= 3RL4  VK3?
+    """
+}
+
+test "line numbers aren't padded" {
+  sheet = encode_numbered_sheet(List.filled(201, u8(0)))
+  expect sheet.size == 503
+  expect sheet.lines()[9].starts_with("10: ####")
+  expect sheet.lines().last() == "11: ##  H==J"
+
+  long_save = List.filled(2001, u8(7))
+  expect encode_numbered_sheet(long_save) == sheet_model.write_numbered(long_save)
 }
