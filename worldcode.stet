@@ -9,6 +9,7 @@ import ./alphabet as letters
 import ./decoder
 import ./encoder
 import ./format
+import ./line_numbers
 import ./plain
 import ./problem
 import ./sheet
@@ -72,7 +73,7 @@ pub fn encode_numbered_sheet(save: [u8]) -> Text {
   Text.of(sheet.write(save, is_numbered: true))
 }
 
-// Returns the save that a sheet stands for. Spaces, tabs and line breaks are skipped anywhere.
+// Returns the save that a sheet stands for. Spaces, tabs, line breaks and line numbers are skipped.
 // Never try `decode` on a sheet that this refuses, since it may load the checks as part of a world.
 pub fn decode_sheet(typed: Str) -> List<u8> fails SheetProblem {
   claim never panics
@@ -84,5 +85,5 @@ pub fn decode_sheet(typed: Str) -> List<u8> fails SheetProblem {
   claim if succeeds { format.is_save_of(result, sheet_format.code_in(bare)) }
   claim if fails problem { sheet_format.is_problem_of(problem, typed) }
 
-  sheet.read(typed)
+  if typed.has(':') { sheet.read(line_numbers.blank_out(typed)) } else { sheet.read(typed) }
 }

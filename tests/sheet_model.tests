@@ -81,12 +81,42 @@ fn suggest(line: Str, number: Int, previous: Str, positions: [Size]) -> Suggesti
   none
 }
 
+// Of all the digits before a colon, how many are the lines' own, if `count` characters came first.
+fn own_digits(digits: [Char], count: Int) -> Size {
+  symbols = digits.find_where(digit => digit is not '3' | '4' | '7' | '9') else digits.size
+  most = min(symbols, digits.size - 1)
+
+  // They go to the last line's end that they can reach. If there's none, they stay in their line.
+  for own in reverse 0..=most {
+    if (count + own) % 36 == 0 { return own }
+  }
+
+  most
+}
+
+// Each character that's neither a blank nor in a line number, with its position.
+fn without_numbers(typed: Str) -> List<(Size, Char)> {
+  var kept = List<(Size, Char)>(), digits = List<Char>()
+  for position, character in typed.char_list() {
+    if character is ' ' | '\t' | '\r' | '\n' { continue }
+    if character == ':' and not digits.is_empty() {
+      count = kept.size - digits.size
+      kept.truncate(count + own_digits(digits, count))
+    } else {
+      kept.push((position, character))
+    }
+
+    if character is '0'..='9' { digits.push(character) } else { digits.clear() }
+  }
+
+  kept
+}
+
 pub type Answer = save(List<u8>) | problem(SheetProblem)
 
 pub fn read(typed: Str) -> Answer {
   var bare = "", positions = List<Size>()
-  for position, character in typed.char_list() {
-    if character is ' ' | '\t' | '\r' | '\n' { continue }
+  for (position, character) in without_numbers(typed) {
     if not alphabet.char_list().has(character) {
       return :problem(:stray_character(position, character))
     }

@@ -1,0 +1,44 @@
+// Finds the line numbers in a sheet as it was typed. Blanks mean nothing, and four of the digits
+// are also symbols, so "AMP93:" has to be cut by counting the line's characters.
+
+import ./alphabet
+import ./spacing
+
+const full_line = 36
+const digit_set = ascii_set("0123456789")
+
+// Takes all the digits from some place up to a colon, and how many of the lines' own characters
+// came before them. Returns whether the first digit is another of those, and not the start of the
+// number.
+fn belongs_to_line(digits: [u8], count: Size) -> Bool {
+  if digits.size <= 1 { return false }
+
+  room = full_line - count % full_line
+  if room < full_line and alphabet.has(digits[0]) { return true }
+
+  // A whole line may be digits, check and all.
+  room < digits.size and digits[..room].all(alphabet.has)
+}
+
+// Returns the text with spaces in place of its line numbers, so that the rest keeps its positions.
+pub fn blank_out(typed: Str) -> Text {
+  bare = spacing.remove(typed)
+  var text = copy typed.bytes, is_in_number = false, count: Size = 0
+
+  // These are places in `bare`. The end is kept so that a long run of digits is scanned just once.
+  var at: Size = 0, digits_end: Size = 0
+  for position, character in typed.bytes {
+    if spacing.has(character) { continue }
+    if character.is_digit() and not is_in_number {
+      digits_end = bare.skip(max(at, digits_end), digit_set)
+      is_in_number =
+        bare.get(digits_end) == ':' and not belongs_to_line(bare[at..digits_end], count)
+    }
+
+    if is_in_number { text[position] = ' ' } else { count += 1 }
+    if character == ':' { is_in_number = false }
+    at += 1
+  }
+
+  text.into_text() else panic("only ASCII was changed")
+}
