@@ -15,9 +15,14 @@ fn belongs_to_line(digits: [u8], count: Size) -> Bool {
 
   room = full_line - count % full_line
   if room < full_line and alphabet.has(digits[0]) { return true }
+  if digits.size <= room { return false }
 
   // A whole line may be digits, check and all.
-  room < digits.size and digits[..room].all(alphabet.has)
+  if digits[..room].all(alphabet.has) { return true }
+
+  // Either the line has a stray, such as a 5 for its last S, or it's short and a number such as 10
+  // comes next. Only the number's value can tell those apart.
+  digits[room..] == "{count / full_line + 2}".bytes
 }
 
 // Returns the text with spaces in place of its line numbers, so that the rest keeps its positions.

@@ -57,7 +57,7 @@ test "each line may have any number, or none" (seed: u32, size: u8) {
 
   var typed = ""
   for line in encode_sheet(save).lines() { typed.add("{numbers[rng.below(numbers.size)]}{line}\n") }
-  for layout in layouts(typed + each("", "7: ", "12: ")) { expect decode_sheet(layout) == save }
+  for layout in layouts(typed + each("", "7: ", "10: ")) { expect decode_sheet(layout) == save }
 }
 
 // Searches for a part that's all digits, and whose check as a first line is too.
@@ -120,4 +120,60 @@ test "a mistyped numbered sheet gets the model's answer" (seed: u32, size: u8) {
 
     expect answer(typed.utf8_lossy()) == sheet_model.read(typed.utf8_lossy())
   }
+}
+
+test "a stray digit at a line's end isn't taken for the start of the next number" {
+  stray = each('0', '1', '2', '5', '6', '8')
+  typed = counting_sheet().replace("AMP9", "AMP{stray}")
+  expect layouts(typed).map(layout => answer(layout))
+    == [96, 75, 288].map(position => Answer.problem(:stray_character(position, stray)))
+}
+
+test "where a line has room for one more, a number's value decides whether it hides a stray" {
+  short = counting_sheet().replace("AMP9\n3:", "AMP\n54:")
+  expect decode_sheet(short) fails :wrong_line(3, 102, none)  // Line 3 happens to start with a 9.
+  expect decode_sheet(short.replace("54:", "53:")) fails :stray_character(97, '5')
+
+  save = List.filled(19, u8(0))
+  expect decode_sheet("{encode_numbered_sheet(save)}\n13:") == save
+  expect decode_sheet("{encode_numbered_sheet(save)}\n12:") fails :stray_character(48, '1')
+}
+
+// Makes a slip in the line with this index, and types the sheet with its numbers, and with spaces
+// in their place.
+fn with_and_without_numbers(sheet: Str, index: Size, slipped: Str) -> (Text, Text) {
+  var numbered = "", unnumbered = ""
+  for at, line in sheet.lines() {
+    (number, typed) = ("{at + 1}: ", if at == index { slipped } else { line })
+    numbered.add("{number}{typed}\n")
+    unnumbered.add("{" ".repeat(number.size)}{typed}\n")
+  }
+
+  (numbered, unnumbered)
+}
+
+test "a slip gets the problem that it would without the numbers" {
+  // Line 2 ends with a digit, and the numbers after line 9 start with one that's not a symbol.
+  sheet = encode_sheet(List.filled_by(230, byte => u8(byte)))
+  index = each(0, 1, 8, 9, 11)
+  line = sheet.lines()[index]
+  for at in 0..line.size {
+    if line[at] == ' ' { continue }
+
+    for (removed, added) in [(1, "Z"), (1, "3"), (1, "1"), (1, "5"), (0, "Z"), (1, ""), (5, "")] {
+      slipped = "{line[..at]}{added}{line[min(at + removed, line.size)..]}"
+      (numbered, unnumbered) = with_and_without_numbers(sheet, index, slipped)
+      expect answer(numbered) == answer(unnumbered)
+    }
+  }
+}
+
+// Each of these differs only in its blanks from a sheet that has to load. See NOTES.md.
+test "a slip that only changes a number's value loads the right world" {
+  expect decode_sheet(counting_sheet().replace("AMP9", each("AMP99", "AMP95"))) == counting_save()
+  expect decode_sheet(counting_sheet().replace("AMP9\n3:", "AMP\n93:")) == counting_save()
+}
+
+test "a colon that's typed after a digit ends a number" {
+  expect decode_sheet(counting_sheet().replace("D9RR", "D9:R")) fails :wrong_line(2, 52, none)
 }

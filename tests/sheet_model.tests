@@ -83,6 +83,12 @@ fn suggest(line: Str, number: Int, previous: Str, positions: [Size]) -> Suggesti
 
 // Of all the digits before a colon, how many are the lines' own, if `count` characters came first.
 fn own_digits(digits: [Char], count: Int) -> Size {
+  // Whatever fills up a line is its own, if the next line's true number is left.
+  room = 36 - count % 36
+  if room < digits.size and Text.from_chars(digits[room..]) == "{(count + room) / 36 + 1}" {
+    return room
+  }
+
   symbols = digits.find_where(digit => digit is not '3' | '4' | '7' | '9') else digits.size
   most = min(symbols, digits.size - 1)
 
