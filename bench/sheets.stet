@@ -1,13 +1,18 @@
-// Takes the million-world archive to sheets and back through the built package, makes slips in
-// them, and prints how long each pass takes.
+// Takes the million-world archive to sheets and back through the built package, with and without
+// line numbers, makes slips in them, and prints how long each pass takes.
 
 import random
-import worldcode { SheetProblem, Suggestion, alphabet, decode_sheet, encode_sheet }
+import worldcode {
+  SheetProblem, Suggestion, alphabet, decode_sheet, encode_numbered_sheet, encode_sheet,
+}
 
 const world_count = 1_000_000
 
-// A line as it's written, with its line feed.
-const line_size = 46
+type Form = unnumbered | numbered
+
+fn Form.write(self, save: [u8]) -> Text {
+  if self is :numbered { encode_numbered_sheet(save) } else { encode_sheet(save) }
+}
 
 fn check_refused(typed: Str, expected: SheetProblem) {
   _ = decode_sheet(typed) catch problem {
@@ -18,15 +23,19 @@ fn check_refused(typed: Str, expected: SheetProblem) {
   panic("a sheet should get \"{expected}\", but was accepted")
 }
 
-// Types another of the alphabet's characters for the first one at or after `from`.
+// Types another of the alphabet's characters for the first of a line's own at or after `from`.
 fn check_typo(sheet: Str, from: Size, edit rng: random.Rng) {
-  at = sheet.bytes.skip(from, ascii_set(" \n"))
+  next = sheet.bytes.skip(from, ascii_set(" \n"))
+  line = sheet.bytes[..next].count(byte => byte == '\n') + 1
+  row = if sheet[..next].find_last('\n') is some(line_feed) { line_feed + 1 } else { 0 }
+  start = if sheet[row..].find(':') is some(colon) { row + colon + 2 } else { row }
+
+  at = max(next, start)
   truth = alphabet.find(sheet[at]) else panic("a sheet has only symbols and blanks")
   typed = "{sheet[..at]}{Char(alphabet[(truth + 1 + rng.below(31)) % 32])}{sheet[at + 1..]}"
 
-  line = at / line_size
   suggestion = Suggestion { position: at, character: Char(sheet[at]) }
-  check_refused(typed, :wrong_line(line + 1, line_size * line, suggestion))
+  check_refused(typed, :wrong_line(line, start, suggestion))
 }
 
 fn time(name: Str, pass: fn() fails SheetProblem) {
@@ -35,31 +44,41 @@ fn time(name: Str, pass: fn() fails SheetProblem) {
   Console.print("{name} in {(Clock.monotonic() - start).ms()} ms")
 }
 
-fn main() {
-  var rng = random.new(2027), sheets = List<Text>()
-  saves = List.filled_by(world_count, _ => rng.bytes(80 + rng.below(41)))
-
-  time("{world_count.with_commas()} sheets were written", () => {
-    for save in saves { sheets.push(encode_sheet(save)) }
+fn run(form: Form, saves: [List<u8>], edit rng: random.Rng) {
+  var sheets = List<Text>()
+  time("{form.name}: {world_count.with_commas()} sheets were written", () => {
+    for save in saves { sheets.push(form.write(save)) }
   })
 
-  time("all came back", () => {
+  time("{form.name}: all came back", () => {
     for world, sheet in sheets {
       if decode_sheet(sheet) != saves[world] { panic("world {world} didn't come back") }
     }
   })
 
-  time("a typo in each was found", () => {
+  time("{form.name}: a typo in each was found", () => {
     for sheet in sheets { check_typo(sheet, rng.below(sheet.size), edit rng) }
   })
 
   // Short saves take other paths through the vector code, and none is too long.
-  time("worlds of 0 to 79 bytes, and one of 20 MB, came back", () => {
+  time("{form.name}: worlds of 0 to 79 bytes, and one of 20 MB, came back", () => {
     for size in List.filled_by(80, size => size) + [20_000_003] {
       save = rng.bytes(size)
-      sheet = encode_sheet(save)
+      sheet = form.write(save)
       if decode_sheet(sheet) != save { panic("the world of {size} bytes didn't come back") }
       check_typo(sheet, sheet.size - 1, edit rng)
     }
+  })
+}
+
+fn main() {
+  var rng = random.new(2027)
+  saves = List.filled_by(world_count, _ => rng.bytes(80 + rng.below(41)))
+  for form in Form.all { run(form, saves, edit rng) }
+
+  // A reader that looked ahead for a colon from each of these would take hours.
+  time("a run of 20 million digits was refused", () => {
+    digits = "3".repeat(20_000_000)
+    for end in [":", "#1:"] { check_refused("1: {digits}{end}", :wrong_line(1, 3, none)) }
   })
 }

@@ -9,8 +9,11 @@ for option in "" --no-avx512; do
   stet build bench/sheets.stet $option -o "$folder/sheets"
   timeout 60 "$folder/sheets" > "$folder/report"
   cat "$folder/report"
-  grep -q '^1,000,000 sheets were written in' "$folder/report"
-  grep -q '^all came back in' "$folder/report"
-  grep -q '^a typo in each was found in' "$folder/report"
-  grep -q '^worlds of 0 to 79 bytes, and one of 20 MB, came back in' "$folder/report"
+  for form in unnumbered numbered; do
+    grep -q "^$form: 1,000,000 sheets were written in" "$folder/report"
+    grep -q "^$form: all came back in" "$folder/report"
+    grep -q "^$form: a typo in each was found in" "$folder/report"
+    grep -q "^$form: worlds of 0 to 79 bytes, and one of 20 MB, came back in" "$folder/report"
+  done
+  grep -q '^a run of 20 million digits was refused in' "$folder/report"
 done
