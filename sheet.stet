@@ -6,6 +6,7 @@ import ./check { Bits }
 import ./decoder
 import ./encoder
 import ./format
+import ./line_numbers
 import ./problem { SheetProblem, Suggestion }
 import ./sheet_format
 import ./sheet_lemmas
@@ -43,7 +44,8 @@ fn add_number(edit sheet: List<Ascii>, number: Size) {
   for character in "{number}: ".bytes { sheet.push(Ascii(character)) }
 }
 
-pub fn write(save: [u8], is_numbered: Bool) -> List<Ascii> {
+// Each caller gets a copy in which `is_numbered` is a constant.
+pub inline fn write(save: [u8], is_numbered: Bool) -> List<Ascii> {
   spec code = format.code_of(save)
   claim result
     == if is_numbered { sheet_format.numbered_sheet_of(code) } else { sheet_format.sheet_of(code) }
@@ -171,15 +173,13 @@ fn wrong_line(typed: Str, index: Size, mend: Mend?) -> SheetProblem {
   :wrong_line(index + 1, spacing.position_of(typed, start), suggestion)
 }
 
-pub fn read(typed: Str) -> List<u8> fails SheetProblem {
+fn read_lines(typed: Str) -> List<u8> fails SheetProblem {
+  proved require format.has_no_stray(typed)
+
   spec unspaced = format.without_blanks(typed)
-  claim succeeds == (format.has_no_stray(typed) and sheet_format.is_sheet(unspaced))
+  claim succeeds == sheet_format.is_sheet(unspaced)
   claim if succeeds { format.is_save_of(result, sheet_format.code_in(unspaced)) }
   claim if fails problem { sheet_format.is_problem_of(problem, typed) }
-
-  if decoder.first_stray(typed) is some((position, character)) {
-    fail SheetProblem.stray_character(position, character)
-  }
 
   bare = spacing.remove(typed)
   symbols = alphabet.symbols_of(bare)
@@ -212,4 +212,16 @@ pub fn read(typed: Str) -> List<u8> fails SheetProblem {
   }
 
   fail SheetProblem.missing_line(line_count + 1)
+}
+
+pub fn read(typed: Str) -> List<u8> fails SheetProblem {
+  // A text with only symbols and blanks has no colon, and so no numbers.
+  if decoder.first_stray(typed) is none { return read_lines(typed) }
+
+  unnumbered = line_numbers.blank_out(typed)
+  if decoder.first_stray(unnumbered) is some((position, character)) {
+    fail SheetProblem.stray_character(position, character)
+  }
+
+  read_lines(unnumbered)
 }

@@ -9,7 +9,6 @@ import ./alphabet as letters
 import ./decoder
 import ./encoder
 import ./format
-import ./line_numbers
 import ./plain
 import ./problem
 import ./sheet
@@ -85,5 +84,5 @@ pub fn decode_sheet(typed: Str) -> List<u8> fails SheetProblem {
   claim if succeeds { format.is_save_of(result, sheet_format.code_in(bare)) }
   claim if fails problem { sheet_format.is_problem_of(problem, typed) }
 
-  if typed.has(':') { sheet.read(line_numbers.blank_out(typed)) } else { sheet.read(typed) }
+  sheet.read(typed)
 }
