@@ -42,10 +42,10 @@ fn draw(save: [u8]) {
   }
 }
 
-// A sheet's line has this many characters, apart from its blanks.
+// A sheet's line has this many characters, apart from its blanks and its number.
 const line_symbols = 36
 
-// A line as it's written, with its line feed, which no terminal should have to wrap.
+// An unnumbered line as it's written, with its line feed, which no terminal should have to wrap.
 const excerpt_size = 46
 
 // Prints what was typed on one row, with one column for each blank.
@@ -64,11 +64,18 @@ fn point_at(position: Size, typed: Str) {
   Console.print("^".pad_start(column + 1))
 }
 
-// The line that starts at this position, however it was spaced.
+// The line that starts at this position, however it was spaced. A line that's short runs on into
+// the next, whose number doesn't count.
 fn line_at(start: Size, typed: Str) -> Str {
-  var symbols = 0
+  var symbols = 0, is_in_number = false
   for end in start..typed.size {
-    if not typed[end].is_space() { symbols += 1 }
+    if typed[end].is_space() { continue }
+    if not worldcode.alphabet.has(typed[end]) or typed[end + 1..].trim_start().starts_with(":") {
+      is_in_number = true
+    }
+
+    if not is_in_number { symbols += 1 }
+    if typed[end] == ':' { is_in_number = false }
     if symbols == line_symbols { return typed[start..end + 1] }
   }
 
@@ -102,6 +109,6 @@ fn main() -> u8 {
 
   save = save_map(island)
   draw(save)
-  Console.print(worldcode.encode_sheet(save))
+  Console.print(worldcode.encode_numbered_sheet(save))
   0
 }

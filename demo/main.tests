@@ -119,3 +119,30 @@ test "no control character of a pasted sheet reaches the terminal" {
   (_, output) = loaded("{each("##BM", "##8M")}{control}[2J")
   expect output.chars.all(character => character == '\n' or not character.is_unsafe_to_print())
 }
+
+test "the island's sheet is printed with its number" {
+  var stdout = FakeStdout.new()
+  Env.args.answer_next([])
+  expect (with Console = edit stdout { main() }) == 0
+
+  sheet = "1: ##BM ###9 EBBH #9NZ N93# CBWN ###9 BM##  VAZY"
+  drawing = island.map(row => "{row}\n").join("")
+  expect stdout.out.utf8_lossy() == "{drawing}{sheet}\n"
+  expect loaded(sheet) == (0, drawing)
+}
+
+test "a suggested character is pointed at in a numbered line" {
+  (status, output) = loaded("1: ##BM ###9 EBB# #9NZ N93# CBWN ###9 BM##  VAZY")
+  expect status == 1
+  expect output.lines() == [
+    "##BM ###9 EBB# #9NZ N93# CBWN ###9 BM##  VAZY",
+    "             ^",
+    "line 1, from character 4, isn't right: character 17 is likely meant to be 'H'",
+  ]
+}
+
+test "a short line is shown up to its suggestion, past the next one's number" {
+  number = each("2:", "4:", "4 :", "134:")
+  typed = counting_sheet().replace("YT=R\n3", "YT=\n{number} Z")
+  expect pointed_at("1: {typed}") == 'Z'
+}
