@@ -8,8 +8,8 @@ Add it to your program with `stet add PATH/TO/THIS/FOLDER games/worldcode`.
 import games/worldcode
 
 fn main() {
-  sheet = worldcode.encode_sheet("my world")
-  Console.print(sheet)  // ENWK #XVG FAP= @  9SWP
+  sheet = worldcode.encode_numbered_sheet("my world")
+  Console.print(sheet)  // 1: ENWK #XVG FAP= @  9SWP
 
   for typed in [sheet, "ENWK #XVC FAP= @  9SWP"] {
     save = worldcode.decode_sheet(typed) catch problem {
@@ -29,7 +29,8 @@ hand. A plain *code* is shorter, and has no checks.
 | Call | What it gives |
 |-|-|
 | `encode_sheet(save)` | The sheet for any bytes, of any length |
-| `decode_sheet(typed)` | The bytes, or it fails with a `SheetProblem` |
+| `encode_numbered_sheet(save)` | The same sheet with its lines numbered, to show a player |
+| `decode_sheet(typed)` | The bytes, with or without the numbers, or it fails with a `SheetProblem` |
 | `encode(save)` | The code for any bytes, of any length |
 | `encode_spaced(save)` | The same code in groups of four, to show a player |
 | `decode(code)` | The bytes, or it fails with a `Problem` |
@@ -38,7 +39,7 @@ hand. A plain *code* is shorter, and has no checks.
 | `SheetProblem` | When, taking the first that applies |
 |-|-|
 | `:stray_character(position, character)` | A character doesn't belong. This is the first in the whole text |
-| `:wrong_line(line, position, suggestion)` | This is the first line that isn't right, and the position of its first character. If changing one character would make it right, `suggestion` has that `position` and the `character` to put there |
+| `:wrong_line(line, position, suggestion)` | This is the first line that isn't right, and the position of its first character after any number. If changing one character would make it right, `suggestion` has that `position` and the `character` to put there |
 | `:missing_line(line)` | The lines before this one are right, and the sheet goes on. A game can tick them off as they're typed |
 
 | `Problem` | When |
@@ -81,9 +82,27 @@ This is the sheet of the 21 bytes from 0 to 20:
   part in groups of four with one space between, then two spaces, then a check of four characters.
 - One line feed goes between lines, and none at the end. The empty save's sheet is just a check,
   which is `34H=`.
-- `decode_sheet` skips spaces, tabs and line breaks anywhere, so a line is the next 36 other
-  characters, or what's left. Only a save's own sheet loads. Whatever follows a full last line is a
-  wrong line, and so is a line that's only partly typed.
+- `decode_sheet` skips spaces, tabs, line breaks and line numbers anywhere, so a line is the next 36
+  other characters, or what's left. Only a save's own sheet loads. Whatever follows a full last line
+  is a wrong line, and so is a line that's only partly typed.
+
+### Line numbers
+`encode_numbered_sheet` begins each line with its number, a colon and one space. Numbers count from 1,
+in decimal, with no padding, and the checks are the same.
+
+    1: ###H 7#R7 #M4# F3#A %@9H R4@F %W@% 37HL  YT=R
+    2: 3H  =#NP
+
+- A player may type all of the numbers, some or none. A number is one or more digits and then a colon.
+  It needn't be the right one, since the checks catch a line that's out of place.
+- A colon that ends no number is a stray, and so is a 0, 1, 2, 5, 6 or 8 that's no part of one.
+- A slip gets the problem that it would without the numbers, but positions count them too.
+- Plain codes have no numbers, and `decode` refuses them.
+
+Blanks mean nothing, so a line that ends in digits runs into the next number, as in `AMP93:`. The
+reader parts them by counting the line's characters. A few slips that touch a number therefore read as
+another number. An extra digit after a full line is skipped, and a colon that's typed after a digit
+ends a number. NOTES.md has the exact rules.
 
 ### What it catches
 - If the first wrong line has one wrong character, even in its check, the problem always names that
@@ -126,8 +145,8 @@ def checks(code):  # Takes a save's code, with no spaces, and yields each line's
 ```
 
 ## The demo
-It draws an island and prints its sheet. Given a sheet, it draws that world. If it can't, it points at
-the stray or the suggested character, or else shows the wrong line.
+It draws an island and prints its numbered sheet. Given a sheet, it draws that world. If it can't, it
+points at the stray or the suggested character, or else shows the wrong line.
 
     $ stet build demo/main.stet -o tmp/demo
     $ tmp/demo
@@ -136,11 +155,11 @@ the stray or the suggested character, or else shows the wrong line.
     ~..TT^^^TTT..~.~
     ~~..TTT^T...~~~~
     ~~~~......~~~~~~
-    ##BM ###9 EBBH #9NZ N93# CBWN ###9 BM##  VAZY
-    $ tmp/demo '##BM ###9 EBB# #9NZ N93# CBWN ###9 BM##  VAZY'
+    1: ##BM ###9 EBBH #9NZ N93# CBWN ###9 BM##  VAZY
+    $ tmp/demo '1: ##BM ###9 EBB# #9NZ N93# CBWN ###9 BM##  VAZY'
     ##BM ###9 EBB# #9NZ N93# CBWN ###9 BM##  VAZY
                  ^
-    line 1, from character 1, isn't right: character 14 is likely meant to be 'H'
+    line 1, from character 4, isn't right: character 17 is likely meant to be 'H'
 
 ## Speed
 `stet build bench/load.stet -o tmp/load && tmp/load` makes up a million worlds of 80 to 120 bytes, and
