@@ -2,6 +2,9 @@
 // are also symbols, so "AMP93:" has to be cut by counting the line's characters.
 
 import ./alphabet
+import ./format
+import ./number_format
+import ./number_lemmas
 import ./spacing
 
 const full_line = 36
@@ -11,6 +14,8 @@ const digit_set = ascii_set("0123456789")
 // came before them. Returns whether the first digit is another of those, and not the start of the
 // number.
 fn belongs_to_line(digits: [u8], count: Size) -> Bool {
+  claim result == number_format.belongs_to_line(digits, count)
+
   if digits.size <= 1 { return false }
 
   room = full_line - count % full_line
@@ -27,12 +32,26 @@ fn belongs_to_line(digits: [u8], count: Size) -> Bool {
 
 // Returns the text with spaces in place of its line numbers, so that the rest keeps its positions.
 pub fn blank_out(typed: Str) -> Text {
+  claim result.bytes == number_format.without_numbers(typed)
+
   bare = spacing.remove(typed)
   var text = copy typed.bytes, is_in_number = false, count: Size = 0
 
   // These are places in `bare`. The end is kept so that a long run of digits is scanned just once.
   var at: Size = 0, digits_end: Size = 0
   for position, character in typed.bytes {
+    invariant text.size == typed.size and count <= at <= bare.size and digits_end <= bare.size
+    invariant bare[at..] == format.without_blanks(typed.bytes[position..])
+    invariant every i in at..digits_end { number_format.is_digit(bare[i]) }
+    invariant if is_in_number { at <= digits_end < bare.size and bare[digits_end] == ':' }
+    invariant every i in 0..text.size {
+      text[i] == typed[i] or (i < position and text[i] == ' ' and typed[i] < 128)
+    }
+
+    invariant number_format.without_numbers(typed)
+      == text[..position] + number_format.blanked(typed.bytes[position..], count, is_in_number)
+
+    proof number_lemmas.the_first_character(typed.bytes[position..])
     if spacing.has(character) { continue }
     if character.is_digit() and not is_in_number {
       digits_end = bare.skip(max(at, digits_end), digit_set)
@@ -45,5 +64,6 @@ pub fn blank_out(typed: Str) -> Text {
     at += 1
   }
 
+  proof number_lemmas.blanking_leaves_text(typed, text)
   text.into_text() else panic("only ASCII was changed")
 }

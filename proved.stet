@@ -3,6 +3,8 @@
 
 import ./format { without_blanks }
 import ./lemmas
+import ./number_format { is_digit, without_numbers }
+import ./number_lemmas
 import ./sheet_format { is_position_of }
 import ./sheet_lemmas
 import ./slip_lemmas
@@ -103,16 +105,34 @@ pub proof fn reading_a_sheet_gives_back_the_save(save: [u8], typed: Str) {
 
   lemmas.reading_undoes_writing(format.code_of(save), save)
   sheet_lemmas.reading_undoes_writing(format.code_of(save))
+  prove format.has_no_stray(typed)
+  number_lemmas.a_number_needs_a_colon(typed, 0)
 }
 
-// Rule 5: apart from blanks, the only text that's read as a save is that save's sheet.
+// Skipping numbers moves nothing, and takes only digits and colons. It leaves a text with no colon
+// alone, so the laws below hold of such a text just as it was typed.
+pub proof fn only_numbers_are_skipped(typed: Str) {
+  spec text = without_numbers(typed)
+  claim text.size == typed.size
+  claim if not typed.bytes.has(':') { text == typed.bytes } by {
+    number_lemmas.a_number_needs_a_colon(typed, 0)
+  }
+
+  claim every i in 0..text.size {
+    text[i] == typed[i] or (text[i] == ' ' and (is_digit(typed[i]) or typed[i] == ':'))
+  } by {
+    number_lemmas.only_digits_and_colons_go(typed, 0, false, i)
+  }
+}
+
+// Rule 5: apart from blanks and numbers, the only text that's read as a save is that save's sheet.
 pub proof fn a_save_has_one_sheet(typed: Str) {
   claim if decode_sheet(typed) returns save {
-    without_blanks(typed) == without_blanks(encode_sheet(save))
+    without_blanks(without_numbers(typed)) == without_blanks(encode_sheet(save))
   }
 
   if decode_sheet(typed) returns save {
-    bare = without_blanks(typed)
+    bare = without_blanks(without_numbers(typed))
     sheet_lemmas.a_sheet_holds_a_code(bare)
     lemmas.writing_undoes_reading(sheet_format.code_in(bare), save)
     prove format.code_of(save) == sheet_format.code_in(bare)
@@ -120,35 +140,42 @@ pub proof fn a_save_has_one_sheet(typed: Str) {
   }
 }
 
-// Rule 4: a stray in a sheet is named just as it is in a code, before any other problem.
+// Rule 4: a stray in a sheet is named just as it is in a code, before any other problem, unless it
+// may be part of a line number.
 pub proof fn a_stray_in_a_sheet_is_named(typed: Str) {
   claim if decode(typed) fails :stray_character(position, character) {
-    decode_sheet(typed) fails :stray_character(at, stray) and at == position and stray == character
+    (typed.bytes.has(':') and (is_digit(typed[position]) or typed[position] == ':'))
+      or (decode_sheet(typed) fails :stray_character(at, stray)
+        and at == position
+        and stray == character)
   }
+
+  only_numbers_are_skipped(typed)
 }
 
 // Rule 8: if the first wrong line has one wrong character, the problem names that line, and
 // suggests the true character there. Any symbols may follow the line, or none.
 pub proof fn a_wrong_character_is_found(save: [u8], typed: Str, at: Size) {
   spec sheet = without_blanks(encode_sheet(save))
-  spec bare = without_blanks(typed)
+  spec text = without_numbers(typed)
+  spec bare = without_blanks(text)
   spec line_end = min(36 * (at / 36 + 1), sheet.size)
 
-  require format.has_no_stray(typed), at < sheet.size
+  require format.has_no_stray(text), at < sheet.size
   require min(36 * (at / 36 + 1), bare.size) == line_end
   require every i in 0..line_end { (bare[i] != sheet[i]) == (i == at) }
 
   claim decode_sheet(typed) fails :wrong_line(line, start, some(likely))
     and line == at / 36 + 1
-    and is_position_of(start, typed, at / 36 * 36)
-    and is_position_of(likely.position, typed, at)
+    and is_position_of(start, text, at / 36 * 36)
+    and is_position_of(likely.position, text, at)
     and Int(likely.character) == sheet[at]
 
   lemmas.reading_undoes_writing(format.code_of(save), save)
   sheet_lemmas.reading_undoes_writing(format.code_of(save))
-  slip_lemmas.a_small_slip_makes_a_wrong_line(sheet, typed, at, at)
+  slip_lemmas.a_small_slip_makes_a_wrong_line(sheet, text, at, at)
   if decode_sheet(typed) fails :wrong_line(_, _, suggestion) {
-    slip_lemmas.the_truth_is_suggested(sheet, typed, at, suggestion)
+    slip_lemmas.the_truth_is_suggested(sheet, text, at, suggestion)
   }
 }
 
@@ -156,21 +183,22 @@ pub proof fn a_wrong_character_is_found(save: [u8], typed: Str, at: Size) {
 // first one's line.
 pub proof fn a_swap_is_found(save: [u8], typed: Str, at: Size) {
   spec sheet = without_blanks(encode_sheet(save))
+  spec text = without_numbers(typed)
 
   require at + 1 < sheet.size, sheet[at] != sheet[at + 1]
-  require without_blanks(typed)
+  require without_blanks(text)
     == sheet.with_item_at(at, sheet[at + 1]).with_item_at(at + 1, sheet[at])
 
   claim decode_sheet(typed) fails :wrong_line(line, start, _)
     and line == at / 36 + 1
-    and is_position_of(start, typed, at / 36 * 36)
+    and is_position_of(start, text, at / 36 * 36)
 
   lemmas.reading_undoes_writing(format.code_of(save), save)
   sheet_lemmas.reading_undoes_writing(format.code_of(save))
-  prove every character in without_blanks(typed) { format.is_symbol(character) }
+  prove every character in without_blanks(text) { format.is_symbol(character) }
   slip_lemmas.a_small_slip_makes_a_wrong_line(
     sheet,
-    typed,
+    text,
     at,
     if at % 36 == 35 { at } else { at + 1 },
   )
@@ -179,13 +207,14 @@ pub proof fn a_swap_is_found(save: [u8], typed: Str, at: Size) {
 // Rule 9: a sheet that's cut off at a line's end is missing the next line.
 pub proof fn a_cut_is_found(save: [u8], typed: Str, lines: Size) {
   spec sheet = without_blanks(encode_sheet(save))
+  spec text = without_numbers(typed)
 
-  require 36 * lines < sheet.size, without_blanks(typed) == sheet[..36 * lines]
+  require 36 * lines < sheet.size, without_blanks(text) == sheet[..36 * lines]
 
   claim decode_sheet(typed) fails :missing_line(line) and line == lines + 1
 
   lemmas.reading_undoes_writing(format.code_of(save), save)
   sheet_lemmas.reading_undoes_writing(format.code_of(save))
-  prove every character in without_blanks(typed) { format.is_symbol(character) }
-  slip_lemmas.a_cut_leaves_a_missing_line(sheet, typed, lines)
+  prove every character in without_blanks(text) { format.is_symbol(character) }
+  slip_lemmas.a_cut_leaves_a_missing_line(sheet, text, lines)
 }

@@ -7,6 +7,8 @@ import ./decoder
 import ./encoder
 import ./format
 import ./line_numbers
+import ./number_format
+import ./number_lemmas
 import ./problem { SheetProblem, Suggestion }
 import ./sheet_format
 import ./sheet_lemmas
@@ -215,8 +217,17 @@ fn read_lines(typed: Str) -> List<u8> fails SheetProblem {
 }
 
 pub fn read(typed: Str) -> List<u8> fails SheetProblem {
+  spec text = number_format.without_numbers(typed)
+  spec bare = format.without_blanks(text)
+  claim succeeds == (format.has_no_stray(text) and sheet_format.is_sheet(bare))
+  claim if succeeds { format.is_save_of(result, sheet_format.code_in(bare)) }
+  claim if fails problem { sheet_format.is_problem_of(problem, text) }
+
   // A text with only symbols and blanks has no colon, and so no numbers.
-  if decoder.first_stray(typed) is none { return read_lines(typed) }
+  if decoder.first_stray(typed) is none {
+    proof number_lemmas.a_number_needs_a_colon(typed, 0)
+    return read_lines(typed)
+  }
 
   unnumbered = line_numbers.blank_out(typed)
   if decoder.first_stray(unnumbered) is some((position, character)) {

@@ -9,6 +9,7 @@ import ./alphabet as letters
 import ./decoder
 import ./encoder
 import ./format
+import ./number_format
 import ./plain
 import ./problem
 import ./sheet
@@ -78,11 +79,13 @@ pub fn decode_sheet(typed: Str) -> List<u8> fails SheetProblem {
   claim never panics
   claim terminates
 
-  // Every sheet is read, whatever its blanks, and anything else gets the problem that describes it.
-  spec bare = format.without_blanks(typed)
-  claim succeeds == (format.has_no_stray(typed) and sheet_format.is_sheet(bare))
+  // Every sheet is read, whatever its blanks and numbers, and anything else gets the problem that
+  // describes it.
+  spec text = number_format.without_numbers(typed)
+  spec bare = format.without_blanks(text)
+  claim succeeds == (format.has_no_stray(text) and sheet_format.is_sheet(bare))
   claim if succeeds { format.is_save_of(result, sheet_format.code_in(bare)) }
-  claim if fails problem { sheet_format.is_problem_of(problem, typed) }
+  claim if fails problem { sheet_format.is_problem_of(problem, text) }
 
   sheet.read(typed)
 }

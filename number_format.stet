@@ -1,0 +1,48 @@
+// What a line number is, in the terms that the claims use. Nothing here is ever run, and it shares
+// no helper or constant with the code that it judges. A count is of the lines' own characters that
+// came before.
+
+import ./format { is_blank, is_symbol, without_blanks }
+
+pub spec fn is_digit(character: u8) -> Bool { '0' <= character <= '9' }
+
+pub spec fn leading_digits(text: [u8]) -> Int {
+  claim 0 <= result <= text.size and (result == text.size or not is_digit(text[result]))
+  claim every i in 0..result { is_digit(text[i]) }
+
+  if text.size > 0 and is_digit(text[0]) { 1 + leading_digits(text[1..]) } else { 0 }
+}
+
+// Whether the first of the digits before a colon is a line's own character, as NOTES.md has it.
+pub spec fn belongs_to_line(digits: [u8], count: Int) -> Bool {
+  room = 36 - count % 36
+  (room < 36 and digits.size > 1 and is_symbol(digits[0]))
+    or (room < digits.size
+      and ((every i in 0..room { is_symbol(digits[i]) })
+        or digits[room..] == signed_decimal(count / 36 + 2)))
+}
+
+// Whether a text with no blanks starts with a line number.
+pub spec fn starts_with_number(bare: [u8], count: Int) -> Bool {
+  opaque
+
+  size = leading_digits(bare)
+  0 < size < bare.size and bare[size] == ':' and not belongs_to_line(bare[..size], count)
+}
+
+pub spec fn blanked(rest: [u8], count: Int, is_in_number: Bool) -> [u8] {
+  decreases rest.size
+  claim result.size == rest.size
+
+  first = rest.first() else return []
+  if is_blank(first) {
+    [first] + blanked(rest[1..], count, is_in_number)
+  } else if is_in_number or starts_with_number(without_blanks(rest), count) {
+    [' '] + blanked(rest[1..], count, first != ':')
+  } else {
+    [first] + blanked(rest[1..], count + 1, false)
+  }
+}
+
+// What was typed, with spaces in place of its line numbers.
+pub spec fn without_numbers(typed: [u8]) -> [u8] { blanked(typed, 0, false) }
