@@ -3,6 +3,7 @@
 // came before.
 
 import ./format { is_blank, is_symbol, without_blanks }
+import ./sheet_format { piece }
 
 pub spec fn is_digit(character: u8) -> Bool { '0' <= character <= '9' }
 
@@ -46,3 +47,25 @@ pub spec fn blanked(rest: [u8], count: Int, is_in_number: Bool) -> [u8] {
 
 // What was typed, with spaces in place of its line numbers.
 pub spec fn without_numbers(typed: [u8]) -> [u8] { blanked(typed, 0, false) }
+
+// Typing goes the other way. The laws in proved.stet show that reading undoes it. A longer number
+// than this could be taken for a line.
+pub spec fn is_number(text: [u8]) -> Bool {
+  digits = text.size - 1
+  1 <= digits <= 36 and text[digits] == ':' and every i in 0..digits { is_digit(text[i]) }
+}
+
+// Whether each line is given a number of any value, or nothing.
+pub spec fn is_numbering(numbers: [[u8]]) -> Bool {
+  every number in numbers { number.size == 0 or is_number(number) }
+}
+
+// The lines of a text with no blanks, from this index on, each after what's typed for its number.
+pub spec fn with_numbers(bare: [u8], numbers: [[u8]], index: Int) -> [u8] {
+  decreases bare.size + 36 - 36 * index
+
+  if index < 0 or 36 * index > bare.size { return [] }
+
+  lines = piece(bare, 36, index) + with_numbers(bare, numbers, index + 1)
+  if index < numbers.size { numbers[index] + lines } else { lines }
+}

@@ -3,12 +3,15 @@
 
 import ./format { without_blanks }
 import ./lemmas
-import ./number_format { is_digit, without_numbers }
+import ./number_format { is_digit, is_numbering, with_numbers, without_numbers }
 import ./number_lemmas
+import ./numbering_lemmas
 import ./sheet_format { is_position_of }
 import ./sheet_lemmas
 import ./slip_lemmas
-import ./worldcode { alphabet, decode, decode_sheet, encode, encode_sheet, encode_spaced }
+import ./worldcode {
+  alphabet, decode, decode_sheet, encode, encode_numbered_sheet, encode_sheet, encode_spaced,
+}
 
 // Rule 1: decoding a code gives back exactly its save, whether it's bare or spaced.
 pub fn decoding_gives_back_the_save(save: [u8]) -> Bool {
@@ -109,6 +112,43 @@ pub proof fn reading_a_sheet_gives_back_the_save(save: [u8], typed: Str) {
   number_lemmas.a_number_needs_a_colon(typed, 0)
 }
 
+// Rule 7: so does reading a numbered sheet.
+pub proof fn reading_a_numbered_sheet_gives_back_the_save(save: [u8], typed: Str) {
+  require without_blanks(typed) == without_blanks(encode_numbered_sheet(save))
+  claim decode_sheet(typed) == save
+
+  code = format.code_of(save)
+  (bare, lines) = (without_blanks(sheet_format.sheet_of(code)), sheet_format.line_count(code))
+  lemmas.reading_undoes_writing(code, save)
+  sheet_lemmas.reading_undoes_writing(code)
+  numbering_lemmas.true_numbers_are_numbers(lines)
+  numbering_lemmas.the_writer_adds_true_numbers(code, lines)
+  numbering_lemmas.reading_undoes_numbering(bare, numbering_lemmas.true_numbers(lines), typed)
+}
+
+// Rule 7: and so it does with all, some or none of the lines numbered, whatever the values.
+pub proof fn any_numbering_gives_back_the_save(save: [u8], numbers: [[u8]], typed: Str) {
+  spec sheet = without_blanks(encode_sheet(save))
+
+  require is_numbering(numbers), without_blanks(typed) == with_numbers(sheet, numbers, 0)
+
+  claim decode_sheet(typed) == save
+
+  lemmas.reading_undoes_writing(format.code_of(save), save)
+  sheet_lemmas.reading_undoes_writing(format.code_of(save))
+  numbering_lemmas.reading_undoes_numbering(sheet, numbers, typed)
+}
+
+// Numbers before the lines are skipped whether or not those are right, and take no symbol with
+// them. So the laws for rules 8 and 9 hold of a numbered sheet.
+pub proof fn numbers_hide_no_symbol(bare: [u8], numbers: [[u8]], typed: Str) {
+  require every character in bare { format.is_symbol(character) }
+  require is_numbering(numbers), without_blanks(typed) == with_numbers(bare, numbers, 0)
+  claim without_blanks(without_numbers(typed)) == bare
+
+  numbering_lemmas.reading_undoes_numbering(bare, numbers, typed)
+}
+
 // Skipping numbers moves nothing, and takes only digits and colons. It leaves a text with no colon
 // alone, so the laws below hold of such a text just as it was typed.
 pub proof fn only_numbers_are_skipped(typed: Str) {
@@ -123,6 +163,15 @@ pub proof fn only_numbers_are_skipped(typed: Str) {
   } by {
     number_lemmas.only_digits_and_colons_go(typed, 0, false, i)
   }
+}
+
+// Rule 5: blanks change nothing in a sheet either, even in a line number or beside one.
+pub proof fn blanks_change_no_sheet(one: Str, other: Str) {
+  require without_blanks(one) == without_blanks(other)
+  claim (decode_sheet(one) succeeds) == (decode_sheet(other) succeeds)
+  claim if decode_sheet(one) returns save { decode_sheet(other) == save }
+
+  numbering_lemmas.blanks_change_nothing(one, other)
 }
 
 // Rule 5: apart from blanks and numbers, the only text that's read as a save is that save's sheet.

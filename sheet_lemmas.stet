@@ -88,7 +88,7 @@ pub proof fn a_sheet_holds_a_code(bare: [u8]) {
   the_last_part_decides(code, last)
 }
 
-spec fn are_symbols(text: [u8]) -> Bool {
+pub spec fn are_symbols(text: [u8]) -> Bool {
   every character in text { is_symbol(character) }
 }
 
@@ -112,7 +112,7 @@ proof fn a_check_has_one_spelling(check: Bits, characters: [u8]) {
   prove every symbol in 0..32 { format.value_of(format.alphabet[symbol]) == symbol }
 }
 
-proof fn a_written_line_adds_only_blanks(code: [u8], index: Int) {
+pub proof fn a_written_line_adds_only_blanks(code: [u8], index: Int) {
   require are_symbols(code)
   claim are_symbols(bare_line(code, index))
   claim without_blanks(written_line(code, index)) == bare_line(code, index)
@@ -123,7 +123,7 @@ proof fn a_written_line_adds_only_blanks(code: [u8], index: Int) {
   prove without_blanks(check) == check
 }
 
-proof fn written_lines_add_only_blanks(code: [u8], count: Int) {
+pub proof fn written_lines_add_only_blanks(code: [u8], count: Int) {
   require are_symbols(code), 0 <= count <= line_count(code)
   decreases count
 
