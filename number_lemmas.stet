@@ -1,7 +1,6 @@
 // Facts about line numbers, for the proofs of the code and of the laws. Nothing here is ever run.
 
 import ./format { is_blank, is_symbol, without_blanks }
-import ./lemmas
 import ./number_format { blanked, is_digit, leading_digits, starts_with_number }
 
 pub proof fn the_first_character(typed: [u8]) {
@@ -9,8 +8,6 @@ pub proof fn the_first_character(typed: [u8]) {
 
   spec rest = without_blanks(typed[1..])
   claim without_blanks(typed) == if is_blank(typed[0]) { rest } else { [typed[0]] + rest }
-
-  lemmas.blanks_go_in_parts(typed, 1)
 }
 
 pub proof fn a_number_needs_a_colon(typed: [u8], count: Int) {
@@ -19,8 +16,6 @@ pub proof fn a_number_needs_a_colon(typed: [u8], count: Int) {
   claim blanked(typed, count, false) == typed
 
   if typed.size > 0 {
-    prove not without_blanks(typed).has(':')
-    prove not starts_with_number(without_blanks(typed), count)
     a_number_needs_a_colon(typed[1..], if is_blank(typed[0]) { count } else { count + 1 })
   }
 }
@@ -36,14 +31,12 @@ pub proof fn only_digits_and_colons_go(typed: [u8], count: Int, is_in_number: Bo
   spec left = blanked(typed, count, is_in_number)[at]
   claim left == typed[at] or (left == ' ' and (is_digit(typed[at]) or typed[at] == ':'))
 
-  the_first_character(typed)
   bare = without_blanks(typed)
   if is_blank(typed[0]) {
     if at > 0 {
       only_digits_and_colons_go(typed[1..], count, is_in_number, at - 1)
     }
   } else if is_in_number or starts_with_number(bare, count) {
-    prove reaches_a_colon(bare) and bare[1..] == without_blanks(typed[1..])
     if at > 0 {
       only_digits_and_colons_go(typed[1..], count, typed[0] != ':', at - 1)
     }
