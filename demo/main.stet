@@ -45,8 +45,10 @@ fn draw(save: [u8]) {
 // A sheet's line has this many characters, apart from its blanks and its number.
 const line_symbols = 36
 
-// An unnumbered line as it's written, with its line feed, which no terminal should have to wrap.
-const excerpt_size = 46
+// A line as it's written, with its line feed, which no terminal should have to wrap.
+fn excerpt_size(typed: Str) -> Size {
+  if typed.starts_with("1: ") { 49 } else { 46 }
+}
 
 // Prints what was typed on one row, with one column for each blank.
 fn show(characters: [Char]) {
@@ -59,8 +61,8 @@ fn show(characters: [Char]) {
 
 // Shows the part of the text that has this position.
 fn point_at(position: Size, typed: Str) {
-  column = position % excerpt_size
-  show(typed[position - column..].char_list().first_items(excerpt_size))
+  column = position % excerpt_size(typed)
+  show(typed[position - column..].char_list().first_items(excerpt_size(typed)))
   Console.print("^".pad_start(column + 1))
 }
 

@@ -146,3 +146,12 @@ test "a short line is shown up to its suggestion, past the next one's number" {
   typed = counting_sheet().replace("YT=R\n3", "YT=\n{number} Z")
   expect pointed_at("1: {typed}") == 'Z'
 }
+
+test "a stray is pointed at in the whole of its numbered line" {
+  sheet = worldcode.encode_numbered_sheet(List.filled_by(100, byte => u8(byte)))
+  expect loaded(sheet.replace("MBSD", "MB5D")).1.lines() == [
+    "3: 9#MK MB5D 9MQ3 YD%J =@SL @EAP =WW4 KFJV  #AX%",
+    "          ^",
+    "character 109, '5', doesn't belong in a code",
+  ]
+}
