@@ -186,6 +186,9 @@ instructions. A sheet's code goes through the same vector code. Most of the time
 which are worked out a symbol at a time. Both calls make working copies of the code, so a round trip
 of a 1 GB save took 14 s and 9 GB of memory in all.
 
+Numbered sheets take 1.4 s to write and about 2 s to read, since the reader first blanks out the
+numbers in a copy, a character at a time. The 1 GB round trip then took 35 s and 13 GB.
+
 ## What's proved, and what's tested
 Proved of `encode`, `encode_spaced` and `decode` themselves, vector code and all, for every input:
 - Decoding a save's code, bare or spaced, gives back the save, whatever its length.
@@ -201,10 +204,16 @@ Proved of `encode`, `encode_spaced` and `decode` themselves, vector code and all
   that many. A wrong ending gives the last symbol's position, and no code of that length ends with it.
 - None of the three panics, and nor does writing a problem's message. `decode` always ends.
 
-Proved in the same way of `encode_sheet` and `decode_sheet`:
+Proved in the same way of `encode_sheet`, `encode_numbered_sheet` and `decode_sheet`:
 - `encode_sheet` writes the layout and the checks that sheet_format.stet and check_format.stet define.
-- Reading a save's sheet gives back the save, whatever its length and its spacing. Apart from
-  spacing, no other text is read as that save.
+  `encode_numbered_sheet` writes the same lines, each after its number, a colon and a space.
+- Reading a save's sheet, numbered or not, gives back the save, whatever its length and its spacing.
+  So it does if any of the lines are given numbers of any value, of up to 36 digits.
+- Spacing never changes whether a text is accepted, or which save it gives.
+- The reader skips the numbers that number_format.stet defines, which takes only digits and colons, and
+  nothing from a text with no colon. Numbers of up to 36 digits that each follow a whole number of lines
+  are skipped exactly, even if the lines have wrong symbols. The points below are about what's left.
+- Apart from spacing, no text but its sheet is read as a save.
 - Any other text gets the first problem that applies, with the right line and position. A stray is
   named just as it is in a code. A wrong line has a suggestion just when changing one character would
   make it right, unless it follows the last line, when it has none.
@@ -212,9 +221,9 @@ Proved in the same way of `encode_sheet` and `decode_sheet`:
   that line and suggests the true character at its position, whether or not later lines are typed.
 - If two different neighbors are swapped, the problem names the first one's line.
 - A sheet that's cut off at a line's end is missing the next line.
-- Neither call panics, and nor does writing a problem's message. `decode_sheet` always ends.
+- None of the three panics, and nor does writing a problem's message. `decode_sheet` always ends.
 
-Those claims are in worldcode.stet, proved.stet and problem.stet, and the three files whose names end
+Those claims are in worldcode.stet, proved.stet and problem.stet, and the four files whose names end
 in format.stet define their terms. The other claims, with layout.stet and the files of lemmas, are
 steps toward them.
 
@@ -226,11 +235,13 @@ Only tested:
   it with and without AVX-512, on round trips and typos for a million worlds, and a round trip of
   20 MB. For codes of 1 to 200 symbols, in four layouts, it also tries each last symbol, and each
   ASCII stray and five others at each place. test/sheets.sh does the round trips and a typo each
-  for sheets. Both have only been run on x86-64.
+  for sheets, numbered and not. Both have only been run on x86-64.
 - That other slips in a sheet get through about once in a million. test/slips.sh makes a million each
   of eleven kinds, in worlds of zeros, of a few bits and of noise, and allows five of each kind
   through. Today just one gets through in all.
 - That sheets are the ones that this page describes, against a slow model and some known sheets.
+- That numbers don't change a slip's problem when it leaves a line short or long, or is a stray digit.
+  That's tried at each place in five lines of a sheet. NOTES.md has the exceptions.
 - That no two characters look alike, against a short list of mix-ups that was written along with the
   alphabet. It lets some pairs through, such as D and Q, which only a sheet catches. Nobody's
   handwriting has been tried.
