@@ -106,7 +106,8 @@ ends a number. NOTES.md has the exact rules.
 
 ### What it catches
 - If the first wrong line has one wrong character, even in its check, the problem always names that
-  line and suggests the true character, even if the later lines aren't typed yet.
+  line and suggests the true character, even if the later lines aren't typed yet. But a character
+  that isn't in the alphabet is a stray, which is reported first, with no suggestion.
 - For two swapped neighbors, it always names the first one's line.
 - A sheet that's cut off at a line's end always has a missing line.
 - Any other slip gets through only by chance, about once in a million, even in a world that's all
@@ -208,20 +209,26 @@ Proved in the same way of `encode_sheet`, `encode_numbered_sheet` and `decode_sh
 - `encode_sheet` writes the layout and the checks that sheet_format.stet and check_format.stet define.
   `encode_numbered_sheet` writes the same lines, each after its number, a colon and a space.
 - Reading a save's sheet, numbered or not, gives back the save, whatever its length and its spacing.
-  So it does if any of the lines are given numbers of any value, of up to 36 digits.
+  All, some or none of the numbers may be typed, and each may be any number of up to 36 digits.
 - Spacing never changes whether a text is accepted, or which save it gives.
-- The reader skips the numbers that number_format.stet defines, which takes only digits and colons, and
-  nothing from a text with no colon. Numbers of up to 36 digits that each follow a whole number of lines
-  are skipped exactly, even if the lines have wrong symbols. The points below are about what's left.
-- Apart from spacing, no text but its sheet is read as a save.
-- Any other text gets the first problem that applies, with the right line and position. A stray is
-  named just as it is in a code. A wrong line has a suggestion just when changing one character would
-  make it right, unless it follows the last line, when it has none.
-- If the first wrong line has one of the alphabet's characters in place of another, the problem names
-  that line and suggests the true character at its position, whether or not later lines are typed.
-- If two different neighbors are swapped, the problem names the first one's line.
+- Only digits and colons are ever taken for a line number, and a text with no colon has no numbers.
+- Apart from spacing and line numbers, no text but its sheet is read as a save.
+- Any other text gets the first problem that applies, with its line and position. A wrong line has a
+  suggestion just when changing one character would make it right. One that follows the last line
+  has none.
+- If one of the alphabet's characters is typed for another, the problem names that line and suggests
+  the true character at its position. Later lines may be wrong or not typed yet, but a stray anywhere
+  is reported instead.
+- If the only slip in a whole sheet is that two different neighbors are swapped, the problem names the
+  first one's line.
 - A sheet that's cut off at a line's end is missing the next line.
 - None of the three panics, and nor does writing a problem's message. `decode_sheet` always ends.
+
+**A problem is proved right only for the text that's left once the numbers are skipped.** The reader is
+proved to skip exactly the numbers if there's no stray, and no line before a number is short or long.
+Otherwise it may take a line's last digits for part of the next number, or the other way around. Then a
+stray digit or colon can go unreported, and the problem can point at a line or a character that was
+typed correctly. REVIEWS.md has examples.
 
 Those claims are in worldcode.stet, proved.stet and problem.stet, and the four files whose names end
 in format.stet define their terms. The other claims, with layout.stet and the files of lemmas, are
@@ -240,8 +247,9 @@ Only tested:
   of eleven kinds, in worlds of zeros, of a few bits and of noise, and allows five of each kind
   through. Today just one gets through in all.
 - That sheets are the ones that this page describes, against a slow model and some known sheets.
-- That numbers don't change a slip's problem when it leaves a line short or long, or is a stray digit.
-  That's tried at each place in five lines of a sheet. NOTES.md has the exceptions.
+- That numbers don't change the problem when a character or a group is left out, a letter is added, or
+  a stray digit is typed in place of a character. That's tried at each place in five lines of a sheet.
+  It doesn't always hold, as the gap above says.
 - That no two characters look alike, against a short list of mix-ups that was written along with the
   alphabet. It lets some pairs through, such as D and Q, which only a sheet catches. Nobody's
   handwriting has been tried.
