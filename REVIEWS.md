@@ -53,3 +53,65 @@ question, on a mark in front of a number.
    suggestion, and 220 of those loaded once it was taken.
 7. **`decode` loads wrong worlds with no warning.** It accepted 1,552 of 5,000 unnumbered sheets as
    codes. One wrong letter, in `ENWK #XVC FAP= @`, gives "my wkrld" for "my world".
+
+## 2027-01-06, a second look at the same code
+One more bug was found. It refuses a sheet that's right, and loads no wrong world. The bug and the gaps
+above are still open.
+
+### What was tried
+- About 130,000 sheets of up to 50 lines, each with its numbers and with spaces in their place. They had
+  checks, groups or lines left out, lines doubled or out of order, two slips at once, one misreading
+  throughout, numbers with no line after them, or the whole sheet twice. None loaded a wrong world.
+- Reading after every key, as a game that ticks off lines would, for a million worlds of 100 bytes.
+- The check's algebra. Its polynomial has no factors, and the same misreading at three, four or five
+  places in a line never cancels out.
+- All six calls from another project against a Python model, with invisible and foreign strays, in
+  plain, AVX2, `--dev`, `--min` and release builds, and under valgrind. All agreed.
+- The 90 tests as JavaScript and as Wasm, which passed. A build for aarch64 was made, but not run.
+- The machine code, which does regroup and map by vector shuffles, comparisons and additions.
+- Runs of blanks, spaced digits and bare numbers, of 1 to 30 MB. The slowest took 0.13 s.
+
+### Bug: a right sheet is refused if the next line's number follows it
+**Input.** Give `decode_sheet` the numbered sheet of 561 zero bytes, then a line feed and `30: `. A game
+that puts in the next number when the player presses Enter would pass just that. It ends:
+
+    28: #### #### #### #### #### #### #### ####  YG7A
+    29: ##  JKDT
+    30:
+
+**Right answer.** The 561 bytes. Nothing is mistyped. The ticket says that the reader skips a number,
+and that its value doesn't matter, and its case 7 has a number with no line after it. README.md says
+that numbers are skipped anywhere. The sheet of 541 zero bytes does load with `29: ` after it.
+
+**What it did.** No world loaded, and it said "line 29, from character 1396, isn't right". That line is
+right, so the player has nothing to find in it.
+
+Of the saves of 0 to 2,099 zero bytes, 760 were refused this way: those whose last line is short, and
+whose next number is 30 to 49, 70 to 79 or 90 to 99. A small world is refused too if those numbers
+follow it, as in a form of 40 numbered rows. `1: ENWK #XVG FAP= @  9SWP` loads with `29:` or `50:` on
+the next line, but not with `30:`. NOTES.md says that a short line takes the 3 of a `34:`, but not that
+this can refuse a sheet with no slip.
+
+### More gaps, for the owner to decide
+Each was seen. They're numbered on from the seven above.
+
+8. **With numbers such as `01:`, a character that's left out is blamed on a number.** The counting sheet
+   loads when it's numbered `01: ` to `05: `. With `MBS` for `MBSD`, as in the ticket's case 5, the 0 of
+   `04:` "doesn't belong in a code", and line 3 isn't named. Remove that 0, and the 0 of `05:` is blamed.
+   NOTES.md's last rule gives this, though its open question speaks only of slips that touch a number.
+9. **A game that reads after every key can load a world that's cut short.** 37 of a million random
+   worlds loaded before their sheets were all typed, since each key is another chance. For example,
+   "my world" and then the bytes 23, 60 and 176 has the sheet `1: ENWK #XVG FAP= @9SW P#  M=3#`, which
+   loads as "my world" at the second P. README.md says that a partly typed line is a wrong line. Also,
+   2 worlds in 100 got a suggestion on the way, though every key was right.
+10. **A short line of digits can vanish into the next number.** The counting sheet's first two lines,
+    `3: 9` and then `4: ` are missing line 3, where without numbers they're wrong line 3. A line 1 of
+    thirty-two 7s with no check, before `2: 77  A4TS`, is wrong line 1 at line 2's position, and the demo
+    shows line 2.
+11. **A stray comes with no line, and from line 11 on the demo can show the wrong line's number.** Take
+    the numbered sheet of 600 bytes that count up from 0 and wrap, and type O for line 11's last
+    character. The message says only "character 540", and the demo shows `O 12: VLFX XQZ# …`, with
+    nothing else of line 11. The pointer is under the O.
+12. **Some pasted blanks are strays.** Mail and rich text may turn one of the two spaces before a check
+    into a no-break space. The counting sheet then looks the same, and gets "character 43, U+00A0,
+    doesn't belong in a code". A form feed or U+2028 between lines is refused too.
