@@ -177,3 +177,10 @@ test "a slip that only changes a number's value loads the right world" {
 test "a colon that's typed after a digit ends a number" {
   expect decode_sheet(counting_sheet().replace("D9RR", "D9:R")) fails :wrong_line(2, 52, none)
 }
+
+test "a stray digit that's added before a line's last digit is named" {
+  expect decode_sheet(counting_sheet().replace("AMP9", "AMP89")) fails :stray_character(96, '8')
+
+  fives = encode_numbered_sheet(List.filled(21, u8(5)))
+  expect decode_sheet(fives.replace("??#3", "??#83")) fails :stray_character(47, '8')
+}
