@@ -184,3 +184,42 @@ test "a stray digit that's added before a line's last digit is named" {
   fives = encode_numbered_sheet(List.filled(21, u8(5)))
   expect decode_sheet(fives.replace("??#3", "??#83")) fails :stray_character(47, '8')
 }
+
+// Most of this save's code is digits, so that its lines run into their numbers.
+fn save_of_digits(size: Size, edit rng: random.Rng) -> List<u8> {
+  code = List.filled_by(8 * size, _ => "347934793479Z"[rng.below(13)]).utf8_lossy()
+  copy decode(code)[..size]
+}
+
+// Types these digits in place of each of the lines' characters, and before each.
+fn expect_strays_named(sheet: Str, strays: Str) {
+  stray = Char(strays[0])
+  var start = 0
+  for line in sheet.lines() {
+    first = if line.find(':') is some(colon) { colon + 1 } else { 0 }
+    for at in start + first..start + line.size {
+      if sheet[at] == ' ' { continue }
+
+      for rest in [sheet[at..], sheet[at + 1..]] {
+        typed = "{sheet[..at]}{strays}{rest}"
+        expect decode_sheet(typed) fails :stray_character(at, stray)
+      }
+    }
+
+    start += line.size + 1
+  }
+}
+
+test "the first stray digit is named wherever it's typed in a line" (seed: u32, size: u8) {
+  var rng = random.new(seed)
+  save = save_of_digits(size, edit rng)
+  strays = List.filled_by(1 + rng.below(3), _ => "012568"[rng.below(6)]).utf8_lossy()
+  for sheet in [encode_numbered_sheet(save), encode_sheet(save)] {
+    expect_strays_named(sheet, strays)
+  }
+}
+
+test "a stray digit is named in a line that's all digits" {
+  sheet = encode_numbered_sheet(decode(part_of_digits()) + [1, 2, 3])
+  for strays in ["0", "2", "58"] { expect_strays_named(sheet, strays) }
+}
