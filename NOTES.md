@@ -1,18 +1,15 @@
 # Notes
 
 ## Open questions
-- Should a line number get a mark in front of it? Blanks mean nothing (rule 5), and 3, 4, 7 and 9 are
-  in the alphabet, so nothing shows where a line ends and the next one's number starts. The rules
-  under "Line numbers" decide that, and keep the rules below ahead of the ticket. As a result, a few
-  slips that touch a number don't get the problem that they would without the numbers, and in one
-  case a number's value matters.
+None.
 
 ## Rules that must always hold
 1. Decoding my code gives back exactly my save, however long or short it is.
 2. My code is the one that a plain encoder writes symbol by symbol.
 3. A code has only the alphabet's thirty-two characters, and no two of them look alike.
 4. If I type a character that doesn't belong in a code or a sheet, I'm told which it is and where,
-   and no world loads. A line number belongs in a sheet, but not in a code.
+   and no world loads. A line number belongs in a sheet, but not in a code. A stray digit in place
+   of a line's character, or before one, is named whether the sheet has its true numbers or none.
 5. Spaces and line breaks never change what a code or a sheet means. Apart from them and a sheet's
    line numbers, a save has one code and one sheet.
 6. Nothing that I type crashes the game.
@@ -30,6 +27,8 @@
   after the line's number.
 
 ### Line numbers
+A line's *true* number is the one that a numbered sheet gives it, or would if it went on.
+- A number gets no mark in front, since numbered sheets are already on paper.
 - A number is skipped wherever it stands, and may have blanks in it. So a colon that's typed after any
   digit ends a number, and isn't a stray.
 - The digit just before a colon is always the number's. Once a line is begun, a 3, 4, 7 or 9 before
@@ -40,5 +39,6 @@
 - But a whole line may be digits. If there are more than 36, and the first 36 are each a 3, 4, 7 or 9,
   those are a line, and no part of a number (rule 7).
 - A 0, 1, 2, 5, 6 or 8 among the digits before a colon starts the number, unless those digits fill up
-  the line and leave just the next line's true number. Then it's a stray (rule 4). So where line 2
-  lacks one character, `53:` has the stray 5, but `54:` is a number.
+  the line and leave just the next line's true number. Then it's a stray (rule 4). If the line is
+  begun, if only by its number, they may overfill it too. So where line 2 lacks one character, `53:`
+  and `593:` have the stray 5, but `54:` is a number.

@@ -3,6 +3,7 @@
 // came before.
 
 import ./format { is_blank, is_symbol, without_blanks }
+import ./line_numbers { Place }
 import ./sheet_format { piece }
 
 pub spec fn is_digit(character: u8) -> Bool { '0' <= character <= '9' }
@@ -15,38 +16,40 @@ pub spec fn leading_digits(text: [u8]) -> Int {
 }
 
 // Whether the first of the digits before a colon is a line's own character, as NOTES.md has it.
-pub spec fn belongs_to_line(digits: [u8], count: Int) -> Bool {
-  room = 36 - count % 36
+pub spec fn belongs_to_line(digits: [u8], count: Int, place: Place) -> Bool {
+  (room, next) = (36 - count % 36, signed_decimal(count / 36 + 2))
+  own = digits.size - next.size
   (room < 36 and digits.size > 1 and is_symbol(digits[0]))
-    or (room < digits.size
-      and ((every i in 0..room { is_symbol(digits[i]) })
-        or digits[room..] == signed_decimal(count / 36 + 2)))
+    or (room < digits.size and every i in 0..room { is_symbol(digits[i]) })
+    or (room <= own
+      and digits[own..] == next
+      and (own == room or room < 36 or place is :after_number))
 }
 
 // Whether a text with no blanks starts with a line number.
-pub spec fn starts_with_number(bare: [u8], count: Int) -> Bool {
+pub spec fn starts_with_number(bare: [u8], count: Int, place: Place) -> Bool {
   opaque
 
   size = leading_digits(bare)
-  0 < size < bare.size and bare[size] == ':' and not belongs_to_line(bare[..size], count)
+  0 < size < bare.size and bare[size] == ':' and not belongs_to_line(bare[..size], count, place)
 }
 
-pub spec fn blanked(rest: [u8], count: Int, is_in_number: Bool) -> [u8] {
+pub spec fn blanked(rest: [u8], count: Int, place: Place) -> [u8] {
   decreases rest.size
   claim result.size == rest.size
 
   first = rest.first() else return []
   if is_blank(first) {
-    [first] + blanked(rest[1..], count, is_in_number)
-  } else if is_in_number or starts_with_number(without_blanks(rest), count) {
-    [' '] + blanked(rest[1..], count, first != ':')
+    [first] + blanked(rest[1..], count, place)
+  } else if place is :in_number or starts_with_number(without_blanks(rest), count, place) {
+    [' '] + blanked(rest[1..], count, if first == ':' { :after_number } else { :in_number })
   } else {
-    [first] + blanked(rest[1..], count + 1, false)
+    [first] + blanked(rest[1..], count + 1, :in_line)
   }
 }
 
 // What was typed, with spaces in place of its line numbers.
-pub spec fn without_numbers(typed: [u8]) -> [u8] { blanked(typed, 0, false) }
+pub spec fn without_numbers(typed: [u8]) -> [u8] { blanked(typed, 0, :in_line) }
 
 // Typing goes the other way. The laws in proved.stet show that reading undoes it. A longer number
 // than this could be taken for a line.

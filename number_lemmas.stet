@@ -1,6 +1,7 @@
 // Facts about line numbers, for the proofs of the code and of the laws. Nothing here is ever run.
 
 import ./format { is_blank, is_symbol, without_blanks }
+import ./line_numbers { Place }
 import ./number_format { blanked, is_digit, leading_digits, starts_with_number }
 
 pub proof fn the_first_character(typed: [u8]) {
@@ -13,7 +14,7 @@ pub proof fn the_first_character(typed: [u8]) {
 pub proof fn a_number_needs_a_colon(typed: [u8], count: Int) {
   require not typed.has(':')
   decreases typed.size
-  claim blanked(typed, count, false) == typed
+  claim blanked(typed, count, :in_line) == typed
 
   if typed.size > 0 {
     a_number_needs_a_colon(typed[1..], if is_blank(typed[0]) { count } else { count + 1 })
@@ -24,24 +25,27 @@ spec fn reaches_a_colon(bare: [u8]) -> Bool {
   leading_digits(bare) < bare.size and bare[leading_digits(bare)] == ':'
 }
 
-pub proof fn only_digits_and_colons_go(typed: [u8], count: Int, is_in_number: Bool, at: Int) {
-  require 0 <= at < typed.size, if is_in_number { reaches_a_colon(without_blanks(typed)) }
+pub proof fn only_digits_and_colons_go(typed: [u8], count: Int, place: Place, at: Int) {
+  require 0 <= at < typed.size, if place is :in_number { reaches_a_colon(without_blanks(typed)) }
   decreases at
 
-  spec left = blanked(typed, count, is_in_number)[at]
+  spec left = blanked(typed, count, place)[at]
   claim left == typed[at] or (left == ' ' and (is_digit(typed[at]) or typed[at] == ':'))
 
   bare = without_blanks(typed)
   if is_blank(typed[0]) {
+    if at > 0 { only_digits_and_colons_go(typed[1..], count, place, at - 1) }
+  } else if place is :in_number or starts_with_number(bare, count, place) {
     if at > 0 {
-      only_digits_and_colons_go(typed[1..], count, is_in_number, at - 1)
-    }
-  } else if is_in_number or starts_with_number(bare, count) {
-    if at > 0 {
-      only_digits_and_colons_go(typed[1..], count, typed[0] != ':', at - 1)
+      only_digits_and_colons_go(
+        typed[1..],
+        count,
+        if typed[0] == ':' { :after_number } else { :in_number },
+        at - 1,
+      )
     }
   } else if at > 0 {
-    only_digits_and_colons_go(typed[1..], count + 1, false, at - 1)
+    only_digits_and_colons_go(typed[1..], count + 1, :in_line, at - 1)
   }
 }
 

@@ -2,6 +2,7 @@
 // Nothing here is ever run.
 
 import ./format { is_blank, is_symbol, without_blanks }
+import ./line_numbers { Place }
 import ./number_format {
   blanked, is_digit, is_number, is_numbering, leading_digits, starts_with_number, with_numbers,
   without_numbers,
@@ -11,33 +12,37 @@ import ./sheet_format { line_count, numbered_lines, piece, sheet_of, written_lin
 import ./sheet_lemmas { are_symbols }
 
 // What `blanked` leaves of a text with no blanks.
-spec fn kept(bare: [u8], count: Int, is_in_number: Bool) -> [u8] {
+spec fn kept(bare: [u8], count: Int, place: Place) -> [u8] {
   decreases bare.size
 
   first = bare.first() else return []
-  if is_in_number or starts_with_number(bare, count) {
-    kept(bare[1..], count, first != ':')
+  if place is :in_number or starts_with_number(bare, count, place) {
+    kept(bare[1..], count, if first == ':' { :after_number } else { :in_number })
   } else {
-    [first] + kept(bare[1..], count + 1, false)
+    [first] + kept(bare[1..], count + 1, :in_line)
   }
 }
 
-proof fn blanks_move_no_number(typed: [u8], count: Int, is_in_number: Bool) {
+proof fn blanks_move_no_number(typed: [u8], count: Int, place: Place) {
   decreases typed.size
 
   spec bare = without_blanks(typed)
-  spec text = blanked(typed, count, is_in_number)
-  claim without_blanks(text) == kept(bare, count, is_in_number)
+  spec text = blanked(typed, count, place)
+  claim without_blanks(text) == kept(bare, count, place)
 
   if typed.size > 0 {
     the_first_character(typed)
     the_first_character(text)
     if is_blank(typed[0]) {
-      blanks_move_no_number(typed[1..], count, is_in_number)
-    } else if is_in_number or starts_with_number(bare, count) {
-      blanks_move_no_number(typed[1..], count, typed[0] != ':')
+      blanks_move_no_number(typed[1..], count, place)
+    } else if place is :in_number or starts_with_number(bare, count, place) {
+      blanks_move_no_number(
+        typed[1..],
+        count,
+        if typed[0] == ':' { :after_number } else { :in_number },
+      )
     } else {
-      blanks_move_no_number(typed[1..], count + 1, false)
+      blanks_move_no_number(typed[1..], count + 1, :in_line)
     }
   }
 }
@@ -46,25 +51,25 @@ pub proof fn blanks_change_nothing(one: [u8], other: [u8]) {
   require without_blanks(one) == without_blanks(other)
   claim without_blanks(without_numbers(one)) == without_blanks(without_numbers(other))
 
-  blanks_move_no_number(one, 0, false)
-  blanks_move_no_number(other, 0, false)
+  blanks_move_no_number(one, 0, :in_line)
+  blanks_move_no_number(other, 0, :in_line)
 }
 
 proof fn a_number_ends_at_its_colon(text: [u8], colon: Int, count: Int) {
   require 0 <= colon < text.size, text[colon] == ':', every i in 0..colon { is_digit(text[i]) }
   decreases colon
-  claim kept(text, count, true) == kept(text[colon + 1..], count, false)
+  claim kept(text, count, :in_number) == kept(text[colon + 1..], count, :in_line)
 
   if colon > 0 { a_number_ends_at_its_colon(text[1..], colon - 1, count) }
 }
 
 proof fn a_number_is_skipped(number: [u8], rest: [u8], count: Int) {
   require is_number(number), count >= 0, count % 36 == 0
-  claim kept(number + rest, count, false) == kept(rest, count, false)
+  claim kept(number + rest, count, :in_line) == kept(rest, count, :in_line)
 
   prove (number + rest)[number.size - 1] == ':'
   prove leading_digits(number + rest) == number.size - 1
-  prove starts_with_number(number + rest, count)
+  prove starts_with_number(number + rest, count, :in_line)
 
   a_number_ends_at_its_colon(number + rest, number.size - 1, count)
 }
@@ -73,10 +78,10 @@ proof fn a_line_is_kept(line: [u8], rest: [u8], count: Int) {
   require are_symbols(line), count >= 0, count % 36 + line.size <= 36
   require if rest.size > 0 { (count + line.size) % 36 == 0 and rest[0] != ':' }
   decreases line.size
-  claim kept(line + rest, count, false) == line + kept(rest, count + line.size, false)
+  claim kept(line + rest, count, :in_line) == line + kept(rest, count + line.size, :in_line)
 
   if line.size > 0 {
-    prove not starts_with_number(line + rest, count)
+    prove not starts_with_number(line + rest, count, :in_line)
     prove (line + rest)[1..] == line[1..] + rest
     a_line_is_kept(line[1..], rest, count + 1)
   }
@@ -88,12 +93,12 @@ proof fn just_the_lines_are_kept(bare: [u8], numbers: [[u8]], index: Int) {
 
   spec text = with_numbers(bare, numbers, index)
   claim text.size == 0 or text[0] != ':'
-  claim kept(text, 36 * index, false) == bare[36 * index..]
+  claim kept(text, 36 * index, :in_line) == bare[36 * index..]
 
   (line, rest) = (piece(bare, 36, index), with_numbers(bare, numbers, index + 1))
   if line.size == 36 { just_the_lines_are_kept(bare, numbers, index + 1) }
   a_line_is_kept(line, rest, 36 * index)
-  prove kept(line + rest, 36 * index, false) == bare[36 * index..]
+  prove kept(line + rest, 36 * index, :in_line) == bare[36 * index..]
   if index < numbers.size and numbers[index].size > 0 {
     a_number_is_skipped(numbers[index], line + rest, 36 * index)
   } else {
@@ -106,7 +111,7 @@ pub proof fn reading_undoes_numbering(bare: [u8], numbers: [[u8]], typed: [u8]) 
   require without_blanks(typed) == with_numbers(bare, numbers, 0)
   claim without_blanks(without_numbers(typed)) == bare
 
-  blanks_move_no_number(typed, 0, false)
+  blanks_move_no_number(typed, 0, :in_line)
   just_the_lines_are_kept(bare, numbers, 0)
 }
 

@@ -161,7 +161,7 @@ pub proof fn only_numbers_are_skipped(typed: Str) {
   claim every i in 0..text.size {
     text[i] == typed[i] or (text[i] == ' ' and (is_digit(typed[i]) or typed[i] == ':'))
   } by {
-    number_lemmas.only_digits_and_colons_go(typed, 0, false, i)
+    number_lemmas.only_digits_and_colons_go(typed, 0, :in_line, i)
   }
 }
 

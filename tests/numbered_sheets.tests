@@ -26,12 +26,13 @@ test "a numbered sheet reads back, but not as a plain code" {
   expect decode(sheet) fails :stray_character(0, '1')
 }
 
-test "numbers may be left out, or all be the same" {
+test "numbers may be left out, be padded, or all be the same" {
   sheet = counting_sheet()
   typed = each(
     sheet,
     sheet.replace("2: ", "").replace("4: ", ""),
     sheet.lines().map(line => "1{line[1..]}").join("\n"),
+    sheet.lines().map(line => "0{line}").join("\n"),
   )
 
   for layout in layouts(typed) { expect decode_sheet(layout) == counting_save() }
@@ -170,7 +171,8 @@ test "a slip gets the problem that it would without the numbers" {
 
 // Each of these differs only in its blanks from a sheet that has to load. See NOTES.md.
 test "a slip that only changes a number's value loads the right world" {
-  expect decode_sheet(counting_sheet().replace("AMP9", each("AMP99", "AMP95"))) == counting_save()
+  expect decode_sheet(counting_sheet().replace("AMP9", each("AMP99", "AMP95", "AMP98")))
+    == counting_save()
   expect decode_sheet(counting_sheet().replace("AMP9\n3:", "AMP\n93:")) == counting_save()
 }
 

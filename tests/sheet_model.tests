@@ -82,14 +82,17 @@ fn suggest(line: Str, number: Int, previous: Str, positions: [Size]) -> Suggesti
 }
 
 // Of all the digits before a colon, how many are the lines' own, if `count` characters came first.
-fn own_digits(digits: [Char], count: Int) -> Size {
-  // Whatever fills up a line is its own, if the next line's true number is left.
+fn own_digits(digits: [Char], count: Int, follows_number: Bool) -> Size {
   room = 36 - count % 36
-  if room < digits.size and Text.from_chars(digits[room..]) == "{(count + room) / 36 + 1}" {
-    return room
+  symbols = digits.find_where(digit => digit is not '3' | '4' | '7' | '9') else digits.size
+
+  // Strays that fill up a line are its own, if the next line's true number is left. A line that's
+  // begun, if only by its number, may have had some added.
+  if symbols < room and Text.from_chars(digits).strip_suffix("{count / 36 + 2}") is some(line) {
+    is_begun = room < 36 or follows_number
+    if line.size == room or (is_begun and line.size > room) { return line.size }
   }
 
-  symbols = digits.find_where(digit => digit is not '3' | '4' | '7' | '9') else digits.size
   most = min(symbols, digits.size - 1)
 
   // They go to the last line's end that they can reach. If there's none, they stay in their line.
@@ -102,12 +105,13 @@ fn own_digits(digits: [Char], count: Int) -> Size {
 
 // Each character that's neither a blank nor in a line number, with its position.
 fn without_numbers(typed: Str) -> List<(Size, Char)> {
-  var kept = List<(Size, Char)>(), digits = List<Char>()
+  var kept = List<(Size, Char)>(), digits = List<Char>(), numbered_at: Int? = none
   for position, character in typed.char_list() {
     if character is ' ' | '\t' | '\r' | '\n' { continue }
     if character == ':' and not digits.is_empty() {
       count = kept.size - digits.size
-      kept.truncate(count + own_digits(digits, count))
+      kept.truncate(count + own_digits(digits, count, numbered_at == count))
+      numbered_at = kept.size
     } else {
       kept.push((position, character))
     }
