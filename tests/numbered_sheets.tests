@@ -225,3 +225,40 @@ test "a stray digit is named in a line that's all digits" {
   sheet = encode_numbered_sheet(decode(part_of_digits()) + [1, 2, 3])
   for strays in ["0", "2", "58"] { expect_strays_named(sheet, strays) }
 }
+
+fn empty_rows(first: Size, last: Size) -> Text {
+  List.filled_by(last + 1 - first, row => "\n{first + row}: ").join("")
+}
+
+test "a right sheet loads from a form of forty rows" {
+  typed = each("1: ", "") + "ENWK #XVG FAP= @  9SWP" + empty_rows(2, 40)
+  for layout in layouts(typed) { expect decode_sheet(layout) == "my world".bytes }
+}
+
+test "a short last line doesn't take the 3 of an empty row 30" {
+  save = List.filled(each(561, 569, 579), u8(0))
+  expect decode_sheet(encode_numbered_sheet(save) + empty_rows(30, each(30, 40))) == save
+}
+
+test "a last line that's all digits isn't taken for an empty row's number" {
+  save = List.filled(18, u8(0)) + [8, 207, 17]
+  sheet = each(encode_numbered_sheet(save), encode_sheet(save))
+  expect sheet.ends_with("37  7379")
+  expect decode_sheet(sheet + empty_rows(3, each(3, 40))) == save
+}
+
+test "a line is still missing when empty rows follow" {
+  expect decode_sheet(first_lines(counting_sheet(), 3) + empty_rows(4, 40)) fails :missing_line(4)
+  expect decode_sheet(empty_rows(1, 40)) fails :missing_line(1)
+}
+
+test "a wrong number after the last line is skipped if it can be told from the line" {
+  sheet = encode_numbered_sheet("my world")
+  for number in ["02:", "50:", "12:", "02: 03:", "02: 3:"] {
+    expect decode_sheet("{sheet}\n{number}") == "my world".bytes
+  }
+
+  for number in ["06:", "37:", "3337:", "123457:"] {
+    expect decode_sheet("{counting_sheet()}\n{number}") == counting_save()
+  }
+}
