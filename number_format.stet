@@ -72,3 +72,10 @@ pub spec fn with_numbers(bare: [u8], numbers: [[u8]], index: Int) -> [u8] {
   lines = piece(bare, 36, index) + with_numbers(bare, numbers, index + 1)
   if index < numbers.size { numbers[index] + lines } else { lines }
 }
+
+// This many rows that have only their numbers, from this one on, with no blanks.
+pub spec fn empty_rows(number: Int, rows: Int) -> [u8] {
+  decreases rows
+
+  if rows <= 0 { [] } else { signed_decimal(number) + [':'] + empty_rows(number + 1, rows - 1) }
+}

@@ -3,7 +3,7 @@
 
 import ./format { without_blanks }
 import ./lemmas
-import ./number_format { is_digit, is_numbering, with_numbers, without_numbers }
+import ./number_format { empty_rows, is_digit, is_numbering, with_numbers, without_numbers }
 import ./number_lemmas
 import ./numbering_lemmas
 import ./sheet_format { is_position_of }
@@ -137,6 +137,17 @@ pub proof fn any_numbering_gives_back_the_save(save: [u8], numbers: [[u8]], type
   lemmas.reading_undoes_writing(format.code_of(save), save)
   sheet_lemmas.reading_undoes_writing(format.code_of(save))
   numbering_lemmas.reading_undoes_numbering(sheet, numbers, typed)
+}
+
+// Rule 7: and so it does when any number of empty rows follow, with their true numbers.
+pub proof fn empty_rows_change_no_save(save: [u8], numbers: [[u8]], rows: Size, typed: Str) {
+  spec sheet = without_blanks(encode_sheet(save))
+  spec lines = (sheet.size + 35) / 36
+
+  require is_numbering(numbers), numbers.size <= lines
+  require without_blanks(typed) == with_numbers(sheet, numbers, 0) + empty_rows(lines + 1, rows)
+
+  claim decode_sheet(typed) == save
 }
 
 // Numbers before the lines are skipped whether or not those are right, and take no symbol with

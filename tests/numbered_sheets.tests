@@ -262,3 +262,24 @@ test "a wrong number after the last line is skipped if it can be told from the l
     expect decode_sheet("{counting_sheet()}\n{number}") == counting_save()
   }
 }
+
+test "empty rows change no answer, for a sheet that's right or has a wrong character" (seed: u32) {
+  var rng = random.new(seed)
+  save = save_of_digits(rng.below(each(60, 1000)), edit rng)
+  sheet = encode_sheet(save)
+  lines = sheet.lines()
+  rows = empty_rows(lines.size + 1, lines.size + 1 + rng.below(each(1, 400)))
+
+  at = rng.below(2)
+  last = lines[lines.size - 1]
+  for line in [last, "{last[..at]}Q{last[at + 1..]}"] {
+    (numbered, unnumbered) = with_and_without_numbers(sheet, lines.size - 1, line)
+    for typed in [numbered, unnumbered] { expect answer(typed + rows) == answer(unnumbered) }
+  }
+
+  // A line's last digit and a wrong number after it may spell a true number, as in "3" and "0:".
+  misnumbered = lines.map(line => "{rng.below(10)}: {line}\n").join("")
+  for layout in layouts(misnumbered) + layouts(misnumbered + rows) {
+    expect decode_sheet(layout) == save
+  }
+}
