@@ -14,7 +14,8 @@ None.
    line numbers, a save has one code and one sheet.
 6. Nothing that I type crashes the game.
 7. Reading my sheet gives back exactly my save, whatever its length and however I space it, and
-   whether I type all of its line numbers, some or none.
+   whether I type all of its line numbers, some or none. So it does with wrong numbers before its
+   lines, and with empty rows after it that have their true numbers.
 8. If I get one character of my sheet wrong or swap two neighbors, no world loads, and I'm told which
    line. For one wrong character, I'm told where it is and what belongs there, even if I haven't
    typed the later lines yet.
@@ -31,6 +32,11 @@ A line's *true* number is the one that a numbered sheet gives it, or would if it
 - A number gets no mark in front, since numbered sheets are already on paper.
 - A number is skipped wherever it stands, and may have blanks in it. So a colon that's typed after any
   digit ends a number, and isn't a stray.
+- Empty rows come first, and the last four rules here are for other numbers. If the text ends with just the true
+  numbers of the next rows, in order, the digits before those are the lines' own. But one to three
+  digits aren't a line by themselves, and are skipped with the rows.
+- So a 0, 1, 2, 5, 6 or 8 just before the empty rows is a stray, unless it follows a whole sheet and the
+  digits don't fill up its line. Then it starts a wrong number, as in `02:`.
 - The digit just before a colon is always the number's. Once a line is begun, a 3, 4, 7 or 9 before
   that is the line's, until the line is full or the number has started (rule 7). So a line that's one
   short takes the 3 of a `34:`, which may change its suggestion, or be just what it lacked.

@@ -8,10 +8,15 @@ import ./number_lemmas
 import ./spacing
 
 const full_line = 36
+const shortest_line = 4         // It has at least its check.
+const longest_true_number = 19  // No Int has more digits.
 const digit_set = ascii_set("0123456789")
 
+// Looking each character up is faster than searching the alphabet for it.
+const is_symbol: List<Bool> = List.filled_by(256, byte => alphabet.has(u8(byte)))
+
 // Where the reader is. It's after a number from the colon until the line's first character.
-pub type Place = in_line | in_number | after_number
+pub type Place = in_line | in_number | after_number | in_empty_rows
 
 // Takes all the digits from some place up to a colon, and how many of the lines' own characters
 // came before them. Returns whether the first digit is another of those, and not the start of the
@@ -36,15 +41,44 @@ fn belongs_to_line(digits: [u8], count: Size, place: Place) -> Bool {
   line.size == room or (line.size > room and (room < full_line or place is :after_number))
 }
 
+// Whether a text with no blanks is just the numbers of one or more rows, in order from `first`.
+fn are_empty_rows(bare: [u8], first: Size) -> Bool {
+  claim result == number_format.are_empty_rows(bare, first)
+
+  var rest = bare, number: Int = first
+  loop {
+    decreases rest.size
+
+    rest = rest.strip_prefix("{number}:") else return false
+    if rest.is_empty() { return true }
+    number += 1
+  }
+}
+
+// Takes the rest of a text with no blanks, which starts with this many digits. If it's only the
+// last line's own digits and then empty rows with their true numbers, returns where those start.
+fn find_empty_rows(bare: [u8], digits: Size, count: Size) -> Size? {
+  proved require digits == number_format.leading_digits(bare)
+  claim result == number_format.start_of_empty_rows(bare, count)
+
+  if bare.last() != ':' { return none }
+  for own in max(digits - longest_true_number, 0)..digits {
+    if are_empty_rows(bare[own..], (count + own).ceil_div(full_line) + 1) { return own }
+  }
+
+  none
+}
+
 // Returns the text with spaces in place of its line numbers, so that the rest keeps its positions.
+// It's left as it was typed from its first stray on.
 pub fn blank_out(typed: Str) -> Text {
   claim result.bytes == number_format.without_numbers(typed)
 
   bare = spacing.remove(typed)
   var text = copy typed.bytes, place = Place.in_line, count: Size = 0
 
-  // These are places in `bare`. The end is kept so that a long run of digits is scanned just once.
-  var at: Size = 0, digits_end: Size = 0
+  // These are places in `bare`. They're kept so that a long run of digits is scanned just once.
+  var at: Size = 0, digits_end: Size = 0, rows_start: Size? = none
   for position, character in typed.bytes {
     invariant text.size == typed.size and count <= at <= bare.size and digits_end <= bare.size
     invariant bare[at..] == format.without_blanks(typed.bytes[position..])
@@ -59,19 +93,29 @@ pub fn blank_out(typed: Str) -> Text {
 
     proof number_lemmas.the_first_character(typed.bytes[position..])
     if spacing.has(character) { continue }
-    if character.is_digit() and place is not :in_number {
-      digits_end = bare.skip(max(at, digits_end), digit_set)
-      if bare.get(digits_end) == ':' and not belongs_to_line(bare[at..digits_end], count, place) {
-        place = :in_number
+    if character.is_digit() and place is :in_line | :after_number {
+      if at >= digits_end {
+        digits_end = bare.skip(at, digit_set)
+        rows_start = find_empty_rows(bare[at..], digits_end - at, count).map(own => at + own)
+      }
+
+      if rows_start is some(start) {
+        // Digits that are too few to be a line can only be part of a wrong number.
+        if at == start or (count % full_line == 0 and start - at < shortest_line) {
+          place = :in_empty_rows
+        }
+      } else if bare.get(digits_end) == ':' {
+        if not belongs_to_line(bare[at..digits_end], count, place) { place = :in_number }
       }
     }
 
-    if place is :in_number {
-      text[position] = ' '
-      if character == ':' { place = :after_number }
-    } else {
+    if place is :in_line | :after_number {
+      if not is_symbol[character] { break }
       count += 1
       place = :in_line
+    } else {
+      text[position] = ' '
+      if place is :in_number and character == ':' { place = :after_number }
     }
 
     at += 1
@@ -79,4 +123,17 @@ pub fn blank_out(typed: Str) -> Text {
 
   proof number_lemmas.blanking_leaves_text(typed, text)
   text.into_text() else panic("only ASCII was changed")
+}
+
+// Takes a text from `blank_out`, cut at its first stray. Returns whether that's a stray only
+// because true numbers follow, so that it could also start a wrong number, as in "02:".
+pub fn may_be_numbers(lines: [u8], rest: [u8]) -> Bool {
+  claim result
+    == number_format.may_be_numbers(format.without_blanks(rest), format.without_blanks(lines).size)
+
+  bare = spacing.remove(rest)
+  digits = bare.skip(0, digit_set)
+  0 < digits < bare.size
+    and bare.all(character => character.is_digit() or character == ':')
+    and not belongs_to_line(bare[..digits], spacing.remove(lines).size, :after_number)
 }

@@ -2,9 +2,9 @@
 // no helper or constant with the code that it judges. A count is of the lines' own characters that
 // came before.
 
-import ./format { is_blank, is_symbol, without_blanks }
+import ./format { is_blank, is_stray, is_symbol, without_blanks }
 import ./line_numbers { Place }
-import ./sheet_format { piece }
+import ./sheet_format { is_sheet, piece }
 
 pub spec fn is_digit(character: u8) -> Bool { '0' <= character <= '9' }
 
@@ -34,22 +34,90 @@ pub spec fn starts_with_number(bare: [u8], count: Int, place: Place) -> Bool {
   0 < size < bare.size and bare[size] == ':' and not belongs_to_line(bare[..size], count, place)
 }
 
-pub spec fn blanked(rest: [u8], count: Int, place: Place) -> [u8] {
+// The true number of the first row that has none of the lines' characters.
+pub spec fn next_row(count: Int) -> Int { (count + 35) / 36 + 1 }
+
+// Whether a text with no blanks is just the numbers of one or more rows, from this one on.
+pub spec fn are_empty_rows(bare: [u8], number: Int) -> Bool {
+  decreases bare.size
+
+  row = signed_decimal(number) + [':']
+  0 <= number < 1 << 63
+    and row.size <= bare.size
+    and bare[..row.size] == row
+    and (row.size == bare.size or are_empty_rows(bare[row.size..], number + 1))
+}
+
+// If a text with no blanks is only a line's digits and then empty rows, where those start.
+pub spec fn start_of_empty_rows(bare: [u8], count: Int) -> Int? {
+  decreases bare.size
+
+  if bare.size == 0 or not is_digit(bare[0]) { return none }
+  if are_empty_rows(bare, next_row(count)) { return 0 }
+  1 + try start_of_empty_rows(bare[1..], count + 1)
+}
+
+// What the first character of a text with no blanks is part of, given the place just before it.
+pub spec fn place_of(bare: [u8], count: Int, before: Place) -> Place {
+  opaque
+
+  if before is :in_number | :in_empty_rows { return before }
+  if start_of_empty_rows(bare, count) is some(own) {
+    return if own == 0 or (count % 36 == 0 and own < 4) { :in_empty_rows } else { :in_line }
+  }
+
+  if starts_with_number(bare, count, before) { :in_number } else { :in_line }
+}
+
+pub spec fn place_after(character: u8, place: Place) -> Place {
+  if place is :in_number and character == ':' { :after_number } else { place }
+}
+
+// The rest of a text, with spaces in place of the numbers that come before its first stray.
+pub spec fn blanked(rest: [u8], count: Int, before: Place) -> [u8] {
   decreases rest.size
   claim result.size == rest.size
 
   first = rest.first() else return []
-  if is_blank(first) {
-    [first] + blanked(rest[1..], count, place)
-  } else if place is :in_number or starts_with_number(without_blanks(rest), count, place) {
-    [' '] + blanked(rest[1..], count, if first == ':' { :after_number } else { :in_number })
-  } else {
-    [first] + blanked(rest[1..], count + 1, :in_line)
+  if is_blank(first) { return [first] + blanked(rest[1..], count, before) }
+
+  place = place_of(without_blanks(rest), count, before)
+  if place is not :in_line {
+    return [' '] + blanked(rest[1..], count, place_after(first, place))
   }
+
+  if is_symbol(first) { [first] + blanked(rest[1..], count + 1, :in_line) } else { rest }
 }
 
-// What was typed, with spaces in place of its line numbers.
-pub spec fn without_numbers(typed: [u8]) -> [u8] { blanked(typed, 0, :in_line) }
+// The size of the text if it has none.
+pub spec fn first_stray(text: [u8]) -> Int {
+  claim 0 <= result <= text.size and (result == text.size or is_stray(text[result]))
+  claim every i in 0..result { not is_stray(text[i]) }
+
+  if text.size > 0 and not is_stray(text[0]) { 1 + first_stray(text[1..]) } else { 0 }
+}
+
+pub spec fn may_be_numbers(bare: [u8], count: Int) -> Bool {
+  starts_with_number(bare, count, :after_number)
+    and every character in bare { is_digit(character) or character == ':' }
+}
+
+// What was typed, with spaces in place of its line numbers. A digit between a whole sheet and its
+// empty rows is part of a wrong number, and not a stray.
+pub spec fn without_numbers(typed: [u8]) -> [u8] {
+  opaque
+
+  claim result.size == typed.size
+
+  text = blanked(typed, 0, :in_line)
+  stray = first_stray(text)
+  lines = without_blanks(text[..stray])
+  if is_sheet(lines) and may_be_numbers(without_blanks(text[stray..]), lines.size) {
+    text[..stray] + repeated_byte(' ', text.size - stray)
+  } else {
+    text
+  }
+}
 
 // Typing goes the other way. The laws in proved.stet show that reading undoes it. A longer number
 // than this could be taken for a line.
@@ -77,5 +145,9 @@ pub spec fn with_numbers(bare: [u8], numbers: [[u8]], index: Int) -> [u8] {
 pub spec fn empty_rows(number: Int, rows: Int) -> [u8] {
   decreases rows
 
-  if rows <= 0 { [] } else { signed_decimal(number) + [':'] + empty_rows(number + 1, rows - 1) }
+  if rows <= 0 {
+    []
+  } else {
+    signed_decimal(number) + [':'] + empty_rows(number + 1, rows - 1)
+  }
 }

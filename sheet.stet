@@ -231,7 +231,12 @@ pub fn read(typed: Str) -> List<u8> fails SheetProblem {
 
   unnumbered = line_numbers.blank_out(typed)
   if decoder.first_stray(unnumbered) is some((position, character)) {
-    fail SheetProblem.stray_character(position, character)
+    stray = SheetProblem.stray_character(position, character)
+    lines = unnumbered[..position]
+    if not line_numbers.may_be_numbers(lines, unnumbered.bytes[position..]) { fail stray }
+
+    // Only the checks can tell a whole sheet and then "02:" from a 0 for its last character.
+    return read_lines(lines) catch _ { fail stray }
   }
 
   read_lines(unnumbered)

@@ -81,4 +81,13 @@ fn main() {
     digits = "3".repeat(20_000_000)
     for end in [":", "#1:"] { check_refused("1: {digits}{end}", :wrong_line(1, 3, none)) }
   })
+
+  // So would one that looked through all of these rows from each row, or from each digit before
+  // them.
+  time("two million empty rows were skipped", () => {
+    rows = List.filled_by(2_000_000, row => "\n{row + 2}: ").join("")
+    sheet = encode_numbered_sheet("my world")
+    if decode_sheet(sheet + rows) != "my world".bytes { panic("the world didn't come back") }
+    check_refused("{sheet}{"1".repeat(2_000_000)}0:{rows}#1:", :wrong_line(1, 3, none))
+  })
 }

@@ -16,4 +16,5 @@ for option in "" --no-avx512; do
     grep -q "^$form: worlds of 0 to 79 bytes, and one of 20 MB, came back in" "$folder/report"
   done
   grep -q '^a run of 20 million digits was refused in' "$folder/report"
+  grep -q '^two million empty rows were skipped in' "$folder/report"
 done

@@ -217,7 +217,10 @@ test "the first stray digit is named wherever it's typed in a line" (seed: u32, 
   save = save_of_digits(size, edit rng)
   strays = List.filled_by(1 + rng.below(3), _ => "012568"[rng.below(6)]).utf8_lossy()
   for sheet in [encode_numbered_sheet(save), encode_sheet(save)] {
-    expect_strays_named(sheet, strays)
+    next = sheet.lines().size + 1
+    for rows in ["", empty_rows(next, next + rng.below(40))] {
+      expect_strays_named(sheet + rows, strays)
+    }
   }
 }
 
@@ -244,7 +247,9 @@ test "a last line that's all digits isn't taken for an empty row's number" {
   save = List.filled(18, u8(0)) + [8, 207, 17]
   sheet = each(encode_numbered_sheet(save), encode_sheet(save))
   expect sheet.ends_with("37  7379")
-  expect decode_sheet(sheet + empty_rows(3, each(3, 40))) == save
+  typed = sheet + empty_rows(3, each(3, 40))
+  expect decode_sheet(typed) == save
+  for strays in ["0", "58"] { expect_strays_named(typed, strays) }
 }
 
 test "a line is still missing when empty rows follow" {
@@ -281,5 +286,32 @@ test "empty rows change no answer, for a sheet that's right or has a wrong chara
   misnumbered = lines.map(line => "{rng.below(10)}: {line}\n").join("")
   for layout in layouts(misnumbered) + layouts(misnumbered + rows) {
     expect decode_sheet(layout) == save
+  }
+}
+
+test "where a wrong number after the last line clashes with a true one, the true one wins" {
+  // This is also line 6 as 3333, and then row 7.
+  expect decode_sheet("{counting_sheet()}\n33337:") fails :wrong_line(6, 245, none)
+
+  // This is also the sheet without its last character, a 3, and then row 30.
+  sheet = encode_numbered_sheet(List.filled(569, u8(0)))
+  expect decode_sheet("{sheet}\n0:") fails :wrong_line(29, _, _)
+}
+
+test "a sheet that's mistyped near its empty rows gets the model's answer" (seed: u32, size: u8) {
+  var rng = random.new(seed)
+  sheet = encode_numbered_sheet(save_of_digits(size % 45, edit rng))
+  next = sheet.lines().size + 1
+  var typed = (sheet + empty_rows(next, each(next, 40))).into_bytes()
+  for _ in 0..3 {
+    at = min(sheet.size + rng.below(8) - 5, typed.size - 1)
+    character = "0123456789: Q"[rng.below(13)]
+    match rng.below(3) {
+      0 => typed.insert(at, character)
+      1 => typed[at] = character
+      else => _ = typed.remove(at)
+    }
+
+    expect answer(typed.utf8_lossy()) == sheet_model.read(typed.utf8_lossy())
   }
 }

@@ -103,13 +103,45 @@ fn own_digits(digits: [Char], count: Int, follows_number: Bool) -> Size {
   most
 }
 
+// The same, if all that's left of the text would then be empty rows with their true numbers. `rest`
+// is the text from the colon on.
+fn digits_before_empty_rows(digits: [Char], count: Int, rest: [Char]) -> Size? {
+  numbers = Text.from_chars(rest.filter(character => character is not ' ' | '\t' | '\r' | '\n'))
+  for own in 0..digits.size {
+    lines = (count + own).ceil_div(36)
+    rows = List.filled_by(numbers.count(":"), row => "{lines + 1 + row}:").join("")
+    if Text.from_chars(digits[own..]) + numbers != rows { continue }
+
+    // Fewer than four digits aren't a line by themselves.
+    last_line = (count + own) % 36
+    return if last_line < 4 and last_line <= own { own - last_line } else { own }
+  }
+
+  none
+}
+
+// The characters from `digits` on are the digits before the empty rows. A stray among them starts a
+// number if it follows a whole sheet, and they don't fill up its line.
+fn start_of_wrong_number(kept: [(Size, Char)], digits: Int) -> Size? {
+  stray = try kept.find_where(((_, character)) => not alphabet.char_list().has(character))
+  if stray < digits or stray / 36 < kept.size / 36 { return none }
+  if read_lines(kept[..stray]) is :save(_) { stray } else { none }
+}
+
 // Each character that's neither a blank nor in a line number, with its position.
 fn without_numbers(typed: Str) -> List<(Size, Char)> {
   var kept = List<(Size, Char)>(), digits = List<Char>(), numbered_at: Int? = none
-  for position, character in typed.char_list() {
+  characters = typed.char_list()
+  for position, character in characters {
     if character is ' ' | '\t' | '\r' | '\n' { continue }
     if character == ':' and not digits.is_empty() {
       count = kept.size - digits.size
+      if digits_before_empty_rows(digits, count, characters[position..]) is some(own) {
+        kept.truncate(count + own)
+        if start_of_wrong_number(kept, count) is some(start) { kept.truncate(start) }
+        break
+      }
+
       kept.truncate(count + own_digits(digits, count, numbered_at == count))
       numbered_at = kept.size
     } else {
@@ -124,9 +156,11 @@ fn without_numbers(typed: Str) -> List<(Size, Char)> {
 
 pub type Answer = save(List<u8>) | problem(SheetProblem)
 
-pub fn read(typed: Str) -> Answer {
+pub fn read(typed: Str) -> Answer { read_lines(without_numbers(typed)) }
+
+fn read_lines(kept: [(Size, Char)]) -> Answer {
   var bare = "", positions = List<Size>()
-  for (position, character) in without_numbers(typed) {
+  for (position, character) in kept {
     if not alphabet.char_list().has(character) {
       return :problem(:stray_character(position, character))
     }
