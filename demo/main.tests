@@ -155,3 +155,23 @@ test "a stray is pointed at in the whole of its numbered line" {
     "character 109, '5', doesn't belong in a code",
   ]
 }
+
+fn numbered_counting_sheet(size: Size) -> Text {
+  worldcode.encode_numbered_sheet(List.filled_by(size, byte => u8.wrap(byte)))
+}
+
+test "a short line is shown from its start to its suggestion" {
+  expect loaded(numbered_counting_sheet(100).replace("YT=R", "YT=")).1.lines() == [
+    "###H 7#R7 #M4# F3#A %@9H R4@F %W@% 37HL  YT= 2: 3",
+    "                                                ^",
+    "line 1, from character 4, isn't right: character 52 is likely meant to be 'R'",
+  ]
+}
+
+test "a stray at the end of line 11 is shown in that line" {
+  expect loaded(numbered_counting_sheet(600).replace("9R4Y\n", "9R4O\n")).1.lines() == [
+    "11: S47W NKYD SQ?D ZM=J TCAX ANFP TZDE LPPV  9R4O",
+    "                                                ^",
+    "character 540, 'O', doesn't belong in a code",
+  ]
+}
