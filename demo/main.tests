@@ -1,3 +1,4 @@
+import random
 import system { FakeStdout }
 
 fn loaded(typed: Str) -> (u8, Text) {
@@ -60,13 +61,14 @@ fn on_screen(output: Str) -> List<List<Char>> {
         '\r' => column = 0
         '\t' => column = min(column / 8 * 8 + 8, 79)
         else => {
-          if column == 80 {
+          width = if character == '世' { 2 } else { 1 }
+          if column + width > 80 {
             rows.push(replace(edit row, List.filled(80, Char(' '))))
             column = 0
           }
 
           row[column] = character
-          column += 1
+          column += width
         }
       }
     }
@@ -174,4 +176,39 @@ test "a stray at the end of line 11 is shown in that line" {
     "                                                ^",
     "character 540, 'O', doesn't belong in a code",
   ]
+}
+
+test "a stray anywhere in a sheet as it's written is shown in just its own line" (seed: u32) {
+  var rng = random.new(seed)
+  save = rng.bytes(rng.below(2500))
+  lines = each(worldcode.encode_numbered_sheet(save), worldcode.encode_sheet(save)).lines()
+  index = rng.below(lines.size)
+  at = each(rng.below(lines[index].size - 3) + 4, lines[index].size)
+  slipped = "{lines[index][..at]}O{lines[index][at..]}"
+
+  var typed = copy lines
+  typed[index] = slipped
+  expect loaded(typed.join(each("\n", "\r\n"))).1.lines()[..2] == [slipped, "^".pad_start(at + 1)]
+}
+
+test "a wrong line is shown from its start if its suggestion fits on the screen" (gaps: List<u8>) {
+  // The first line has no Z of its own.
+  line = counting_sheet().lines()[0].replace(" ", "")
+  var typed = "", shown = ""
+  for place, symbol in line.char_list() {
+    if shown.size < 80 {
+      [row, pointer, _] =
+        loaded("1: {typed}Z{line[place + 1..]}").1.lines() else panic("no pointer")
+      expect row.starts_with("{shown}Z") and pointer.size == shown.size + 1
+    }
+
+    gap = if gaps.is_empty() { "" } else { blank(gaps[place % gaps.size]).repeat(place % 3) }
+    typed.add("{symbol}{gap}")
+    shown.add("{symbol}{" ".repeat(gap.size)}")
+  }
+}
+
+test "the pointer is under a stray in a row that's too wide for the screen" {
+  after = each("A", "世").repeat(100)
+  for before in 0..200 { expect pointed_at("{"A".repeat(before)}8{after}") == '8' }
 }
