@@ -35,8 +35,8 @@ A line's *true* number is the one that a numbered sheet gives it, or would if it
 - Empty rows come first, and the last four rules here are for other numbers. If the text ends with just the true
   numbers of the next rows, in order, the digits before those are the lines' own. But one to three
   digits aren't a line by themselves, and are skipped with the rows.
-- So a 0, 1, 2, 5, 6 or 8 just before the empty rows is a stray, unless it follows a whole sheet and the
-  digits don't fill up its line. Then it starts a wrong number, as in `02:`.
+- So a 0, 1, 2, 5, 6 or 8 just before the empty rows is a stray. But after a whole sheet it comes under
+  the last rule, and may start a wrong number, as in `02:`.
 - The digit just before a colon is always the number's. Once a line is begun, a 3, 4, 7 or 9 before
   that is the line's, until the line is full or the number has started (rule 7). So a line that's one
   short takes the 3 of a `34:`, which may change its suggestion, or be just what it lacked.

@@ -263,6 +263,9 @@ test "a wrong number after the last line is skipped if it can be told from the l
     expect decode_sheet("{sheet}\n{number}") == "my world".bytes
   }
 
+  save = List.filled(19, u8(0))
+  expect decode_sheet("{encode_numbered_sheet(save)}\n243:{empty_rows(4, 40)}") == save
+
   for number in ["06:", "37:", "3337:", "123457:"] {
     expect decode_sheet("{counting_sheet()}\n{number}") == counting_save()
   }

@@ -120,11 +120,11 @@ fn digits_before_empty_rows(digits: [Char], count: Int, rest: [Char]) -> Size? {
   none
 }
 
-// The characters from `digits` on are the digits before the empty rows. A stray among them starts a
-// number if it follows a whole sheet, and they don't fill up its line.
-fn start_of_wrong_number(kept: [(Size, Char)], digits: Int) -> Size? {
+// After a whole sheet, a stray among the digits before the empty rows comes under the rule for
+// other numbers. `count` characters came before those digits.
+fn start_of_wrong_number(kept: [(Size, Char)], digits: [Char], count: Int) -> Size? {
   stray = try kept.find_where(((_, character)) => not alphabet.char_list().has(character))
-  if stray < digits or stray / 36 < kept.size / 36 { return none }
+  if stray < count or own_digits(digits[stray - count..], stray, true) > 0 { return none }
   if read_lines(kept[..stray]) is :save(_) { stray } else { none }
 }
 
@@ -138,7 +138,7 @@ fn without_numbers(typed: Str) -> List<(Size, Char)> {
       count = kept.size - digits.size
       if digits_before_empty_rows(digits, count, characters[position..]) is some(own) {
         kept.truncate(count + own)
-        if start_of_wrong_number(kept, count) is some(start) { kept.truncate(start) }
+        if start_of_wrong_number(kept, digits, count) is some(start) { kept.truncate(start) }
         break
       }
 
