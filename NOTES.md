@@ -25,7 +25,9 @@ None.
 - A wrong character that isn't in the alphabet comes under rule 4, and not rule 8. It gets its
   position, with no line and no suggestion.
 - The demo shows a wrong line as it was typed, on one row, with a space for each blank. It starts
-  after the line's number.
+  after the line's number. It shows a stray in all that was typed between the line feeds around it.
+- A row that the demo points into is cut at eighty columns. If that would lose the character, the row
+  starts forty columns before it.
 
 ### Line numbers
 A line's *true* number is the one that a numbered sheet gives it, or would if it went on.

@@ -2,6 +2,7 @@
 // Given a sheet, it draws that world, or points at what's wrong.
 
 import printf
+import unicode
 import worldcode { SheetProblem }
 
 const tiles = "~.T^"  // Sea, sand, forest and mountain, at two bits each.
@@ -45,25 +46,33 @@ fn draw(save: [u8]) {
 // A sheet's line has this many characters, apart from its blanks and its number.
 const line_symbols = 36
 
-// A line as it's written, with its line feed, which no terminal should have to wrap.
-fn excerpt_size(typed: Str) -> Size {
-  if typed.starts_with("1: ") { 49 } else { 46 }
-}
+const screen_width = 80
 
-// Prints what was typed on one row, with one column for each blank.
-fn show(characters: [Char]) {
-  row = characters.map(character => {
+// What was typed, as one row with one column for each blank.
+fn as_row(typed: Str) -> Text {
+  characters = typed.char_list().map(character => {
     if character is '\t' | '\r' | '\n' { ' ' } else { character }
   })
 
-  Console.print(printf.replace_control_chars(Text.from_chars(row)).trim_end())
+  printf.replace_control_chars(Text.from_chars(characters)).trim_end()
 }
 
-// Shows the part of the text that has this position.
-fn point_at(position: Size, typed: Str) {
-  column = position % excerpt_size(typed)
-  show(typed[position - column..].char_list().first_items(excerpt_size(typed)))
+fn fit_to_screen(row: Str) -> Text { unicode.truncate(row, screen_width, "").trim_end() }
+
+// Shows a line from its start, or from nearer to this position if that would be off the screen.
+// Only ASCII comes before a problem, so its position is also its column.
+fn point_at(position: Size, line: Str) {
+  row = as_row(line)
+  is_on_screen = position < min(fit_to_screen(row).size, screen_width)
+  column = if is_on_screen { position } else { screen_width / 2 }
+  Console.print(fit_to_screen(row[position - column..]))
   Console.print("^".pad_start(column + 1))
+}
+
+// A stray comes with no line, so this shows what was typed between the line feeds around it.
+fn point_at_stray(position: Size, typed: Str) {
+  start = if typed[..position].find_last('\n') is some(line_feed) { line_feed + 1 } else { 0 }
+  point_at(position - start, typed[start..].cut('\n').0)
 }
 
 // The line that starts at this position, however it was spaced. A line that's short runs on into
@@ -86,9 +95,9 @@ fn line_at(start: Size, typed: Str) -> Str {
 
 fn report(problem: SheetProblem, typed: Str) {
   match problem {
-    :stray_character(position, _) => point_at(position, typed)
+    :stray_character(position, _) => point_at_stray(position, typed)
     :wrong_line(_, start, some(likely)) => point_at(likely.position - start, line_at(start, typed))
-    :wrong_line(_, start, none) => show(line_at(start, typed).char_list())
+    :wrong_line(_, start, none) => Console.print(as_row(line_at(start, typed)))
     :missing_line(_) => {}
   }
 
