@@ -40,7 +40,7 @@ hand. A plain *code* is shorter, and has no checks.
 |-|-|
 | `:stray_character(position, character)` | A character doesn't belong. This is the first in the whole text |
 | `:wrong_line(line, position, suggestion)` | This is the first line that isn't right, and the position of its first character after any number. If changing one character would make it right, `suggestion` has that `position` and the `character` to put there |
-| `:missing_line(line)` | The lines before this one are right, and the sheet goes on. A game can tick them off as they're typed |
+| `:missing_line(line)` | The lines before this one are right, and the sheet goes on. A game can tick them off as the player finishes each |
 
 | `Problem` | When |
 |-|-|
@@ -50,6 +50,12 @@ hand. A plain *code* is shorter, and has no checks.
 
 A position counts from 0 in the text as it was typed, spacing included, and is the same in characters
 and in bytes. A problem's message counts from 1, for the player. Lines always count from 1.
+
+**Load a world, or show a suggestion, only once the player says that the line or the sheet is done.** A
+partly typed line can be a right last line by chance, about once in a million keys, and then a wrong
+world loads. `1: ENWK #XVG FAP= @9SW P#  M=3#` is the sheet of "my world" and three more bytes, but up to
+its second P it's also the whole sheet of "my world". No reader can tell those apart. A partly typed
+line can also get a suggestion, though every key so far is right.
 
 **Never try `decode` on text that `decode_sheet` refused.** The plain reader can't tell a sheet from a
 code. It takes the checks for part of the save, and often loads a wrong world with no error.
@@ -84,7 +90,7 @@ This is the sheet of the 21 bytes from 0 to 20:
   which is `34H=`.
 - `decode_sheet` skips spaces, tabs, line breaks and line numbers anywhere, so a line is the next 36
   other characters, or what's left. Only a save's own sheet loads. Whatever follows a full last line
-  is a wrong line, and so is a line that's only partly typed.
+  is a wrong line. So is a line that's only partly typed, except by chance, as the warning above says.
 
 ### Line numbers
 `encode_numbered_sheet` begins each line with its number, a colon and one space. Numbers count from 1,

@@ -74,6 +74,8 @@ pub fn encode_numbered_sheet(save: [u8]) -> Text {
 }
 
 // Returns the save that a sheet stands for. Spaces, tabs, line breaks and line numbers are skipped.
+// Act on the answer only once the player says that the line or the sheet is done, since a partly
+// typed line may be the right last line of another save.
 // Never try `decode` on a sheet that this refuses, since it may load the checks as part of a world.
 pub fn decode_sheet(typed: Str) -> List<u8> fails SheetProblem {
   claim never panics

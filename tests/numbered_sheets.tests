@@ -318,3 +318,10 @@ test "a sheet that's mistyped near its empty rows gets the model's answer" (seed
     expect answer(typed.utf8_lossy()) == sheet_model.read(typed.utf8_lossy())
   }
 }
+
+// README.md warns of this.
+test "a half-typed sheet can be the whole sheet of another save" {
+  sheet = encode_numbered_sheet(concat(["my world"]) + [23, 60, 176])
+  expect sheet == "1: ENWK #XVG FAP= @9SW P#  M=3#"
+  expect decode_sheet(sheet.trim_suffix("#  M=3#")) == "my world".bytes
+}
