@@ -8,6 +8,10 @@ import ./sheet_format { is_sheet, piece }
 
 pub spec fn is_digit(character: u8) -> Bool { '0' <= character <= '9' }
 
+pub spec fn are_digits_and_colons(text: [u8]) -> Bool {
+  every character in text { is_digit(character) or character == ':' }
+}
+
 pub spec fn leading_digits(text: [u8]) -> Int {
   claim 0 <= result <= text.size and (result == text.size or not is_digit(text[result]))
   claim every i in 0..result { is_digit(text[i]) }
@@ -34,14 +38,16 @@ pub spec fn starts_with_number(bare: [u8], count: Int, place: Place) -> Bool {
   0 < size < bare.size and bare[size] == ':' and not belongs_to_line(bare[..size], count, place)
 }
 
-// The true number of the first row that has none of the lines' characters.
+pub spec fn true_number(row: Int) -> [u8] { signed_decimal(row) + [':'] }
+
+// The first row that has none of the lines' characters.
 pub spec fn next_row(count: Int) -> Int { (count + 35) / 36 + 1 }
 
 // Whether a text with no blanks is just the numbers of one or more rows, from this one on.
 pub spec fn are_empty_rows(bare: [u8], number: Int) -> Bool {
   decreases bare.size
 
-  row = signed_decimal(number) + [':']
+  row = true_number(number)
   0 <= number < 1 << 63
     and row.size <= bare.size
     and bare[..row.size] == row
@@ -98,8 +104,7 @@ pub spec fn first_stray(text: [u8]) -> Int {
 }
 
 pub spec fn may_be_numbers(bare: [u8], count: Int) -> Bool {
-  starts_with_number(bare, count, :after_number)
-    and every character in bare { is_digit(character) or character == ':' }
+  starts_with_number(bare, count, :after_number) and are_digits_and_colons(bare)
 }
 
 // What was typed, with spaces in place of its line numbers. A digit between a whole sheet and its
@@ -113,7 +118,8 @@ pub spec fn without_numbers(typed: [u8]) -> [u8] {
   stray = first_stray(text)
   lines = without_blanks(text[..stray])
   if is_sheet(lines) and may_be_numbers(without_blanks(text[stray..]), lines.size) {
-    text[..stray] + repeated_byte(' ', text.size - stray)
+    text[..stray]
+      + text[stray..].map(character => if is_blank(character) { character } else { u8(' ') })
   } else {
     text
   }
@@ -141,13 +147,46 @@ pub spec fn with_numbers(bare: [u8], numbers: [[u8]], index: Int) -> [u8] {
   if index < numbers.size { numbers[index] + lines } else { lines }
 }
 
+pub spec fn starts_with(text: [u8], start: [u8]) -> Bool {
+  start.size <= text.size and text[..start.size] == start
+}
+
+pub spec fn ends_with(text: [u8], end: [u8]) -> Bool {
+  end.size <= text.size and text[text.size - end.size..] == end
+}
+
+// Whether this number is also the end of the true one, of which the text before it has the rest.
+pub spec fn completes_a_row(before: [u8], number: [u8], row: Int) -> Bool {
+  0 < number.size < true_number(row).size and ends_with(before + number, true_number(row))
+}
+
+// Whether this number, after that many lines, is also a line of digits and the row after it.
+pub spec fn hides_a_line(number: [u8], lines: Int) -> Bool {
+  number.size >= 4 + true_number(lines + 2).size and ends_with(number, true_number(lines + 2))
+}
+
+// Whether a wrong number follows a full last line, and can't be told from a true one.
+pub spec fn ends_in_a_clash(bare: [u8], numbers: [[u8]]) -> Bool {
+  lines = bare.size / 36
+  bare.size % 36 == 0
+    and lines < numbers.size
+    and (completes_a_row(piece(bare, 36, lines - 1), numbers[lines], lines + 1)
+      or hides_a_line(numbers[lines], lines))
+}
+
 // This many rows that have only their numbers, from this one on, with no blanks.
 pub spec fn empty_rows(number: Int, rows: Int) -> [u8] {
   decreases rows
 
-  if rows <= 0 {
-    []
-  } else {
-    signed_decimal(number) + [':'] + empty_rows(number + 1, rows - 1)
-  }
+  if rows <= 0 { [] } else { true_number(number) + empty_rows(number + 1, rows - 1) }
+}
+
+// Whether these are the rest of a line and what follows it, in a text with true numbers and no
+// blanks. The line may have strays, and be too long. It's only short if no other line follows.
+pub spec fn is_rest_of_line(line: [u8], later: [u8], count: Int) -> Bool {
+  (size, next) = (count % 36 + line.size, count / 36 + 2)
+  not line.has(':')
+    and (later.size == 0
+      or (size >= 4 and are_empty_rows(later, next))
+      or (size >= 36 and starts_with(later, true_number(next))))
 }

@@ -3,9 +3,12 @@
 
 import ./format { without_blanks }
 import ./lemmas
-import ./number_format { empty_rows, is_digit, is_numbering, with_numbers, without_numbers }
+import ./number_format {
+  empty_rows, ends_in_a_clash, is_digit, is_numbering, with_numbers, without_numbers,
+}
 import ./number_lemmas
 import ./numbering_lemmas
+import ./row_lemmas
 import ./sheet_format { is_position_of }
 import ./sheet_lemmas
 import ./slip_lemmas
@@ -109,7 +112,7 @@ pub proof fn reading_a_sheet_gives_back_the_save(save: [u8], typed: Str) {
   lemmas.reading_undoes_writing(format.code_of(save), save)
   sheet_lemmas.reading_undoes_writing(format.code_of(save))
   prove format.has_no_stray(typed)
-  number_lemmas.a_number_needs_a_colon(typed, 0)
+  number_lemmas.a_number_needs_a_colon(typed)
 }
 
 // Rule 7: so does reading a numbered sheet.
@@ -123,20 +126,22 @@ pub proof fn reading_a_numbered_sheet_gives_back_the_save(save: [u8], typed: Str
   sheet_lemmas.reading_undoes_writing(code)
   numbering_lemmas.true_numbers_are_numbers(lines)
   numbering_lemmas.the_writer_adds_true_numbers(code, lines)
-  numbering_lemmas.reading_undoes_numbering(bare, numbering_lemmas.true_numbers(lines), typed)
+  numbering_lemmas.reading_undoes_numbering(bare, numbering_lemmas.true_numbers(lines), [], typed)
 }
 
-// Rule 7: and so it does with all, some or none of the lines numbered, whatever the values.
+// Rule 7: and so it does with all, some or none of the lines numbered, whatever the values. Any
+// number may follow a full last line too, unless it can't be told from a true one.
 pub proof fn any_numbering_gives_back_the_save(save: [u8], numbers: [[u8]], typed: Str) {
   spec sheet = without_blanks(encode_sheet(save))
 
   require is_numbering(numbers), without_blanks(typed) == with_numbers(sheet, numbers, 0)
+  require not ends_in_a_clash(sheet, numbers)
 
   claim decode_sheet(typed) == save
 
   lemmas.reading_undoes_writing(format.code_of(save), save)
   sheet_lemmas.reading_undoes_writing(format.code_of(save))
-  numbering_lemmas.reading_undoes_numbering(sheet, numbers, typed)
+  numbering_lemmas.reading_undoes_numbering(sheet, numbers, [], typed)
 }
 
 // Rule 7: and so it does when any number of empty rows follow, with their true numbers.
@@ -148,6 +153,14 @@ pub proof fn empty_rows_change_no_save(save: [u8], numbers: [[u8]], rows: Size, 
   require without_blanks(typed) == with_numbers(sheet, numbers, 0) + empty_rows(lines + 1, rows)
 
   claim decode_sheet(typed) == save
+
+  lemmas.reading_undoes_writing(format.code_of(save), save)
+  sheet_lemmas.reading_undoes_writing(format.code_of(save))
+  sheet_lemmas.written_lines_add_only_blanks(
+    format.code_of(save),
+    sheet_format.line_count(format.code_of(save)),
+  )
+  empty_rows_hide_no_symbol(sheet, numbers, rows, typed)
 }
 
 // Numbers before the lines are skipped whether or not those are right, and take no symbol with
@@ -155,9 +168,25 @@ pub proof fn empty_rows_change_no_save(save: [u8], numbers: [[u8]], rows: Size, 
 pub proof fn numbers_hide_no_symbol(bare: [u8], numbers: [[u8]], typed: Str) {
   require every character in bare { format.is_symbol(character) }
   require is_numbering(numbers), without_blanks(typed) == with_numbers(bare, numbers, 0)
+  require not ends_in_a_clash(bare, numbers)
   claim without_blanks(without_numbers(typed)) == bare
 
-  numbering_lemmas.reading_undoes_numbering(bare, numbers, typed)
+  numbering_lemmas.reading_undoes_numbering(bare, numbers, [], typed)
+}
+
+// Nor do empty rows, so those laws hold in a form too. The last line is at least a check long.
+pub proof fn empty_rows_hide_no_symbol(bare: [u8], numbers: [[u8]], rows: Size, typed: Str) {
+  spec lines = (bare.size + 35) / 36
+
+  require every character in bare { format.is_symbol(character) }
+  require bare.size <= 1 << 56, bare.size % 36 is not 1..=3
+  require is_numbering(numbers), numbers.size <= lines
+  require without_blanks(typed) == with_numbers(bare, numbers, 0) + empty_rows(lines + 1, rows)
+
+  claim without_blanks(without_numbers(typed)) == bare
+
+  if rows > 0 { row_lemmas.typed_rows_are_empty_rows(lines + 1, rows) }
+  numbering_lemmas.reading_undoes_numbering(bare, numbers, empty_rows(lines + 1, rows), typed)
 }
 
 // Skipping numbers moves nothing, and takes only digits and colons. It leaves a text with no colon
@@ -166,13 +195,13 @@ pub proof fn only_numbers_are_skipped(typed: Str) {
   spec text = without_numbers(typed)
   claim text.size == typed.size
   claim if not typed.bytes.has(':') { text == typed.bytes } by {
-    number_lemmas.a_number_needs_a_colon(typed, 0)
+    number_lemmas.a_number_needs_a_colon(typed)
   }
 
   claim every i in 0..text.size {
     text[i] == typed[i] or (text[i] == ' ' and (is_digit(typed[i]) or typed[i] == ':'))
   } by {
-    number_lemmas.only_digits_and_colons_go(typed, 0, :in_line, i)
+    number_lemmas.only_digits_and_colons_go(typed, i)
   }
 }
 

@@ -225,7 +225,7 @@ pub fn read(typed: Str) -> List<u8> fails SheetProblem {
 
   // A text with only symbols and blanks has no colon, and so no numbers.
   if decoder.first_stray(typed) is none {
-    proof number_lemmas.a_number_needs_a_colon(typed, 0)
+    proof number_lemmas.a_number_needs_a_colon(typed)
     return read_lines(typed)
   }
 
