@@ -190,3 +190,12 @@ pub spec fn is_rest_of_line(line: [u8], later: [u8], count: Int) -> Bool {
       or (size >= 4 and are_empty_rows(later, next))
       or (size >= 36 and starts_with(later, true_number(next))))
 }
+
+// Whether a short last line, whose strays are all digits, is also the end of a whole sheet and then
+// the start of a wrong number before the empty rows, as in "02:".
+pub spec fn reads_as_a_wrong_number(symbols: [u8], slip: [u8], later: [u8]) -> Bool {
+  is_sheet(symbols)
+    and later.size > 0
+    and symbols.size % 36 + slip.size < 36
+    and every character in slip { is_digit(character) }
+}

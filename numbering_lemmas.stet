@@ -17,7 +17,7 @@ import ./sheet_format { is_sheet, line_count, numbered_lines, piece, sheet_of, w
 import ./sheet_lemmas { are_symbols }
 
 // What `blanked` leaves of a text with no blanks.
-spec fn kept(bare: [u8], count: Int, before: Place) -> [u8] {
+pub spec fn kept(bare: [u8], count: Int, before: Place) -> [u8] {
   decreases bare.size
 
   first = bare.first() else return []
@@ -26,7 +26,7 @@ spec fn kept(bare: [u8], count: Int, before: Place) -> [u8] {
   if is_symbol(first) { [first] + kept(bare[1..], count + 1, :in_line) } else { bare }
 }
 
-proof fn blanks_move_no_number(typed: [u8], count: Int, before: Place) {
+pub proof fn blanks_move_no_number(typed: [u8], count: Int, before: Place) {
   decreases typed.size
 
   spec bare = without_blanks(typed)
@@ -47,7 +47,7 @@ proof fn blanks_move_no_number(typed: [u8], count: Int, before: Place) {
   }
 }
 
-proof fn blanks_move_no_stray(text: [u8]) {
+pub proof fn blanks_move_no_stray(text: [u8]) {
   spec bare = without_blanks(text)
   claim without_blanks(text[..first_stray(text)]) == bare[..first_stray(bare)]
   claim without_blanks(text[first_stray(text)..]) == bare[first_stray(bare)..]
@@ -279,7 +279,7 @@ proof fn the_last_line_is_kept(symbols: [u8], slip: [u8], later: [u8], count: In
 }
 
 // `slip` is the rest of the last line from its first stray on, if it has one.
-proof fn the_lines_are_kept(bare: [u8], numbers: [[u8]], slip: [u8], later: [u8]) {
+pub proof fn the_lines_are_kept(bare: [u8], numbers: [[u8]], slip: [u8], later: [u8]) {
   require are_symbols(bare), is_numbering(numbers), is_rest_of_line(slip, later, bare.size)
   require if slip.size == 0 {
     bare.size % 36 > 0

@@ -12,6 +12,7 @@ import ./row_lemmas
 import ./sheet_format { is_position_of }
 import ./sheet_lemmas
 import ./slip_lemmas
+import ./stray_lemmas
 import ./worldcode {
   alphabet, decode, decode_sheet, encode, encode_numbered_sheet, encode_sheet, encode_spaced,
 }
@@ -240,6 +241,69 @@ pub proof fn a_stray_in_a_sheet_is_named(typed: Str) {
   }
 
   only_numbers_are_skipped(typed)
+}
+
+// Rule 4: in a numbered sheet, however it's spaced, any stray but a colon is named, whether it's
+// typed in place of one of the lines' characters or before one. `at` counts only those characters.
+pub proof fn a_stray_in_a_numbered_sheet_is_named(
+  save: [u8],
+  at: Size,
+  stray: Char,
+  is_added: Bool,
+  typed: Str,
+  position: Size,
+) {
+  spec bare = without_blanks(encode_sheet(save))
+  spec sheet = without_blanks(encode_numbered_sheet(save))
+
+  require at < bare.size
+
+  spec numbers = numbering_lemmas.true_numbers((bare.size + 35) / 36)
+  spec cut = with_numbers(bare[..at], numbers, 0).size
+  spec removed = if is_added { 0 } else { 1 }
+
+  require position < typed.size, format.is_stray(typed[position]), stray != ':'
+  require cut < sheet.size, without_blanks(typed.bytes[..position]) == sheet[..cut]
+  require without_blanks(typed.bytes[position..]) == utf8_of(Int(stray)) + sheet[cut + removed..]
+
+  claim decode_sheet(typed) fails :stray_character(found, character)
+    and found == position
+    and Int(character) == utf8_point(typed, position)
+
+  code = format.code_of(save)
+  lemmas.reading_undoes_writing(code, save)
+  sheet_lemmas.written_lines_add_only_blanks(code, sheet_format.line_count(code))
+  numbering_lemmas.the_writer_adds_true_numbers(code, sheet_format.line_count(code))
+  prove (bare.size + 35) / 36 == sheet_format.line_count(code)
+  prove sheet == with_numbers(bare, numbers, 0)
+  stray_lemmas.one_stray_stays(bare, at, utf8_of(Int(stray)), removed, typed, position)
+}
+
+// Rule 4: so is the first of many, whatever else is wrong, and with empty rows or without. `slip`
+// is its line from there on, which has no colon, and is only short if no other line follows.
+pub proof fn the_first_stray_in_numbered_lines_is_named(
+  symbols: [u8],
+  numbers: [[u8]],
+  slip: [u8],
+  later: [u8],
+  typed: Str,
+  position: Size,
+) {
+  require every character in symbols { format.is_symbol(character) }
+  require is_numbering(numbers),
+    symbols.size / 36 < numbers.size,
+    numbers[symbols.size / 36].size > 0
+  require position < typed.size, format.is_stray(typed[position]), slip.size > 0
+  require without_blanks(typed.bytes[..position]) == with_numbers(symbols, numbers, 0)
+  require without_blanks(typed.bytes[position..]) == slip + later
+  require number_format.is_rest_of_line(slip, later, symbols.size)
+  require not number_format.reads_as_a_wrong_number(symbols, slip, later)
+
+  claim decode_sheet(typed) fails :stray_character(found, character)
+    and found == position
+    and Int(character) == utf8_point(typed, position)
+
+  stray_lemmas.the_first_stray_stays(symbols, numbers, slip, later, typed, position)
 }
 
 // Rule 8: if the first wrong line has one wrong character, the problem names that line, and
