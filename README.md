@@ -101,6 +101,8 @@ in decimal, with no padding, and the checks are the same.
 
 - A player may type all of the numbers, some or none. A number is one or more digits and then a colon.
   It needn't be the right one, since the checks catch a line that's out of place.
+- Any number of empty rows may follow the sheet, as in a form, if they have their *true* numbers in
+  order. Those are the numbers that the sheet would give them if it went on.
 - A colon that ends no number is a stray, and so is a 0, 1, 2, 5, 6 or 8 that's no part of one.
 - A slip gets the problem that it would without the numbers, but positions count them too.
 - Plain codes have no numbers, and `decode` refuses them.
@@ -109,6 +111,14 @@ Blanks mean nothing, so a line that ends in digits runs into the next number, as
 reader parts them by counting the line's characters. A few slips that touch a number therefore read as
 another number. An extra digit after a full line is skipped, and a colon that's typed after a digit
 ends a number. NOTES.md has the exact rules.
+
+**A wrong number after the last line can't always be told from that line's own digits,** so it can get a
+right sheet refused. Where the two clash, the true number wins. If the last line is 29 and ends in a 3,
+then `0:` reads as row 30, and after five full lines `33337:` reads as a line 3333 and row 7. A short
+last line also takes the 3 of a `30:` that isn't its next row.
+
+A whole sheet and then `02:` looks just like a short last line that ends in a stray 0, and then row 2.
+The checks tell them apart. So such a stray is missed if the text before it is a whole sheet by chance.
 
 ### What it catches
 - If the first wrong line has one wrong character, even in its check, the problem always names that
@@ -216,6 +226,14 @@ Proved in the same way of `encode_sheet`, `encode_numbered_sheet` and `decode_sh
   `encode_numbered_sheet` writes the same lines, each after its number, a colon and a space.
 - Reading a save's sheet, numbered or not, gives back the save, whatever its length and its spacing.
   All, some or none of the numbers may be typed, and each may be any number of up to 36 digits.
+- So it does with any number of empty rows after it, with their true numbers. One wrong number may
+  follow a full last line instead, unless it clashes with a true one.
+- In a text with no colon, the first stray is named with its position. So is any stray but a colon
+  that's typed into a numbered sheet, in place of a line's character or before one.
+- So is the first of several, with empty rows or without, if the lines before it are full, and its own
+  has its number, has no colon, and is followed by the next true number or by nothing. That line may
+  only be short if it's the last, and needs four characters before empty rows. The exception is the
+  digits between a whole sheet and its empty rows, as in `02:`.
 - Spacing never changes whether a text is accepted, or which save it gives.
 - Only digits and colons are ever taken for a line number, and a text with no colon has no numbers.
 - Apart from spacing and line numbers, no text but its sheet is read as a save.
@@ -231,9 +249,10 @@ Proved in the same way of `encode_sheet`, `encode_numbered_sheet` and `decode_sh
 - None of the three panics, and nor does writing a problem's message. `decode_sheet` always ends.
 
 **A problem is proved right only for the text that's left once the numbers are skipped.** The reader is
-proved to skip exactly the numbers if there's no stray, and no line before a number is short or long.
-Otherwise it may take a line's last digits for part of the next number, or the other way around. Then a
-stray digit or colon can go unreported, and the problem can point at a line or a character that was
+proved to skip exactly the numbers if there's no stray, and no line before a number is short or long. A
+last line of four or more characters may also have empty rows after it. Otherwise the reader may take a
+line's last digits for part of the next number, or the other way around. Then a stray digit or colon that
+the list above leaves out can go unreported, and the problem can point at a line or a character that was
 typed correctly. REVIEWS.md has examples.
 
 Those claims are in worldcode.stet, proved.stet and problem.stet, and the four files whose names end
@@ -256,6 +275,7 @@ Only tested:
 - That numbers don't change the problem when a character or a group is left out, a letter is added, or
   a stray digit is typed in place of a character. That's tried at each place in five lines of a sheet.
   It doesn't always hold, as the gap above says.
+- That a stray digit is named in a sheet that has no numbers of its own, but has empty rows after it.
 - That no two characters look alike, against a short list of mix-ups that was written along with the
   alphabet. It lets some pairs through, such as D and Q, which only a sheet catches. Nobody's
   handwriting has been tried.

@@ -1,4 +1,6 @@
 # Reviews
+Both bugs below have since been fixed, as has the demo in gaps 5 and 11. README.md now warns of gap 9.
+The owner has decided that numbers get no mark, and that the other gaps stay.
 
 ## 2027-01-06, after line numbers were added
 One bug was found. It gives the player a wrong message, and loses no save. Below, "the counting sheet"
