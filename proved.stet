@@ -105,7 +105,7 @@ pub proof fn a_wrong_ending_is_wrong(typed: Str, save: [u8]) {
   }
 }
 
-// Rule 7: reading a sheet gives back exactly its save, however it's spaced.
+// Rule 1: reading a sheet gives back exactly its save, however it's spaced.
 pub proof fn reading_a_sheet_gives_back_the_save(save: [u8], typed: Str) {
   require without_blanks(typed) == without_blanks(encode_sheet(save))
   claim decode_sheet(typed) == save
@@ -116,7 +116,7 @@ pub proof fn reading_a_sheet_gives_back_the_save(save: [u8], typed: Str) {
   number_lemmas.a_number_needs_a_colon(typed)
 }
 
-// Rule 7: so does reading a numbered sheet.
+// Rule 1: so does reading a numbered sheet.
 pub proof fn reading_a_numbered_sheet_gives_back_the_save(save: [u8], typed: Str) {
   require without_blanks(typed) == without_blanks(encode_numbered_sheet(save))
   claim decode_sheet(typed) == save
@@ -130,7 +130,7 @@ pub proof fn reading_a_numbered_sheet_gives_back_the_save(save: [u8], typed: Str
   numbering_lemmas.reading_undoes_numbering(bare, numbering_lemmas.true_numbers(lines), [], typed)
 }
 
-// Rule 7: and so it does with all, some or none of the lines numbered, whatever the values. Any
+// Rule 1: and so it does with all, some or none of the lines numbered, whatever the values. Any
 // number may follow a full last line too, unless it can't be told from a true one.
 pub proof fn any_numbering_gives_back_the_save(save: [u8], numbers: [[u8]], typed: Str) {
   spec sheet = without_blanks(encode_sheet(save))
@@ -145,7 +145,7 @@ pub proof fn any_numbering_gives_back_the_save(save: [u8], numbers: [[u8]], type
   numbering_lemmas.reading_undoes_numbering(sheet, numbers, [], typed)
 }
 
-// Rule 7: and so it does when any number of empty rows follow, with their true numbers.
+// Rule 1: and so it does when any number of empty rows follow, with their true numbers.
 pub proof fn empty_rows_change_no_save(save: [u8], numbers: [[u8]], rows: Size, typed: Str) {
   spec sheet = without_blanks(encode_sheet(save))
   spec lines = (sheet.size + 35) / 36
@@ -165,7 +165,7 @@ pub proof fn empty_rows_change_no_save(save: [u8], numbers: [[u8]], rows: Size, 
 }
 
 // Numbers before the lines are skipped whether or not those are right, and take no symbol with
-// them. So the laws for rules 8 and 9 hold of a numbered sheet.
+// them. So the laws for rules 7 and 8 hold of a numbered sheet.
 pub proof fn numbers_hide_no_symbol(bare: [u8], numbers: [[u8]], typed: Str) {
   require every character in bare { format.is_symbol(character) }
   require is_numbering(numbers), without_blanks(typed) == with_numbers(bare, numbers, 0)
@@ -306,7 +306,7 @@ pub proof fn the_first_stray_in_numbered_lines_is_named(
   stray_lemmas.the_first_stray_stays(symbols, numbers, slip, later, typed, position)
 }
 
-// Rule 8: if the first wrong line has one wrong character, the problem names that line, and
+// Rule 7: if the first wrong line has one wrong character, the problem names that line, and
 // suggests the true character there. Any symbols may follow the line, or none.
 pub proof fn a_wrong_character_is_found(save: [u8], typed: Str, at: Size) {
   spec sheet = without_blanks(encode_sheet(save))
@@ -332,7 +332,7 @@ pub proof fn a_wrong_character_is_found(save: [u8], typed: Str, at: Size) {
   }
 }
 
-// Rule 8: if two neighbors that differ are swapped, even across a line's end, the problem names the
+// Rule 7: if two neighbors that differ are swapped, even across a line's end, the problem names the
 // first one's line.
 pub proof fn a_swap_is_found(save: [u8], typed: Str, at: Size) {
   spec sheet = without_blanks(encode_sheet(save))
@@ -357,7 +357,7 @@ pub proof fn a_swap_is_found(save: [u8], typed: Str, at: Size) {
   )
 }
 
-// Rule 9: a sheet that's cut off at a line's end is missing the next line.
+// Rule 8: a sheet that's cut off at a line's end is missing the next line.
 pub proof fn a_cut_is_found(save: [u8], typed: Str, lines: Size) {
   spec sheet = without_blanks(encode_sheet(save))
   spec text = without_numbers(typed)
