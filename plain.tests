@@ -30,7 +30,7 @@ test "the alphabet has thirty-two different keyboard characters" {
   expect alphabet.bytes.all(character => character is '!'..='~')
 }
 
-// The alphabet has both D and Q, so this takes them to differ. NOTES.md asks whether that's enough.
+// The alphabet has both D and Q, so this takes them to differ. README.md says so.
 test "no two characters of the alphabet look alike" {
   lookalikes = each("0OoQ", "0OoD", "1Il|!", "2Z", "5S$", "6Gb", "8B&", "9gq", "UV", "+T", "*X")
   expect lookalikes.bytes.count(character => alphabet.has(character)) <= 1

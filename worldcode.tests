@@ -1,6 +1,7 @@
 import codec
 import random
 import ./proved
+import ./test/helpers/slips { Slip, after_each }
 
 test "a known save has a known code" {
   expect encode([]) == ""
@@ -115,8 +116,6 @@ test "a position counts the spacing that the player typed" {
   expect decode("### ###") fails :wrong_length(6)
 }
 
-type Slip = insert(u8, Char) | insert_space(u8) | change(u8, u8) | drop(u8)
-
 fn outcome(attempt: fn() -> List<u8> fails Problem) -> (List<u8>?, Problem?) {
   save = attempt() catch problem { return (none, problem) }
   (save, none)
@@ -134,18 +133,7 @@ test "a slip at any place in a spaced code gets the plain decoder's answer" {
 
 test "a mistyped code gets the plain decoder's answer" (seed: u32, size: u8, slips: List<Slip>) {
   original = random.new(seed).bytes(size)
-  var typed = each(encode(original), encode_spaced(original)).char_list()
-  for slip in slips {
-    match slip {
-      :insert(at, character) => typed.insert(at % (typed.size + 1), character)
-      :insert_space(at) => typed.insert(at % (typed.size + 1), ' ')
-      :change(at, to) => if not typed.is_empty() {
-        typed[at % typed.size] = Char(alphabet[to % 32])
-      }
-      :drop(at) => if not typed.is_empty() { typed.remove(at % typed.size) }
-    }
-
-    code = Text.from_chars(typed)
+  for code in after_each(slips, each(encode(original), encode_spaced(original))) {
     (save, problem) = outcome(() => decode(code))
     expect (save, problem) == outcome(() => plain.decode(code))
 

@@ -1,5 +1,6 @@
 import random
 import system { FakeStdout }
+import ../test/helpers/sheets { counting_save, counting_sheet, unnumbered_counting_sheet }
 
 fn loaded(typed: Str) -> (u8, Text) {
   var stdout = FakeStdout.new()
@@ -13,12 +14,8 @@ test "the island's sheet draws the island" {
   expect loaded(sheet) == (0, island.map(row => "{row}\n").join(""))
 }
 
-fn counting_sheet() -> Text {
-  worldcode.encode_sheet(List.filled_by(100, byte => u8(byte)))
-}
-
 test "a suggested character is pointed at in its line" {
-  (status, output) = loaded(counting_sheet().replace("MBSD", "MBSQ"))
+  (status, output) = loaded(unnumbered_counting_sheet().replace("MBSD", "MBSQ"))
   expect status == 1
   expect output.lines() == [
     "9#MK MBSQ 9MQ3 YD%J =@SL @EAP =WW4 KFJV  #AX%",
@@ -28,7 +25,7 @@ test "a suggested character is pointed at in its line" {
 }
 
 test "a wrong line with no suggestion is shown, wherever its breaks were typed" {
-  typed = counting_sheet().replace("3HBJ", "H3BJ").replace(" ", each(" ", "\n", "\t"))
+  typed = unnumbered_counting_sheet().replace("3HBJ", "H3BJ").replace(" ", each(" ", "\n", "\t"))
   (status, output) = loaded(typed)
   expect status == 1
   expect output.lines()
@@ -36,8 +33,9 @@ test "a wrong line with no suggestion is shown, wherever its breaks were typed" 
 }
 
 test "a line that's too short is shown, and a missing one is only named" {
-  expect loaded(counting_sheet()[..49]) == (1, "3HB\nline 2, from character 47, isn't right\n")
-  expect loaded(counting_sheet()[..46]) == (1, "line 2 is missing\n")
+  expect loaded(unnumbered_counting_sheet()[..49])
+    == (1, "3HB\nline 2, from character 47, isn't right\n")
+  expect loaded(unnumbered_counting_sheet()[..46]) == (1, "line 2 is missing\n")
 }
 
 test "a typo is pointed at" {
@@ -104,7 +102,8 @@ test "the pointer is under a wrong character, however a sheet is laid out" (
   gaps: List<u8>,
 ) {
   // This sheet has no Z of its own.
-  var symbols = counting_sheet().char_list().filter(character => not character.is_space())
+  var symbols =
+    unnumbered_counting_sheet().char_list().filter(character => not character.is_space())
   expect not symbols.has('Z')
   symbols[at % symbols.size] = 'Z'
 
@@ -145,25 +144,20 @@ test "a suggested character is pointed at in a numbered line" {
 
 test "a short line is shown up to its suggestion, past the next one's number" {
   number = each("2:", "4:", "4 :", "134:")
-  typed = counting_sheet().replace("YT=R\n3", "YT=\n{number} Z")
+  typed = unnumbered_counting_sheet().replace("YT=R\n3", "YT=\n{number} Z")
   expect pointed_at("1: {typed}") == 'Z'
 }
 
 test "a stray is pointed at in the whole of its numbered line" {
-  sheet = worldcode.encode_numbered_sheet(List.filled_by(100, byte => u8(byte)))
-  expect loaded(sheet.replace("MBSD", "MB5D")).1.lines() == [
+  expect loaded(counting_sheet().replace("MBSD", "MB5D")).1.lines() == [
     "3: 9#MK MB5D 9MQ3 YD%J =@SL @EAP =WW4 KFJV  #AX%",
     "          ^",
     "character 109, '5', doesn't belong in a code",
   ]
 }
 
-fn numbered_counting_sheet(size: Size) -> Text {
-  worldcode.encode_numbered_sheet(List.filled_by(size, byte => u8.wrap(byte)))
-}
-
 test "a short line is shown from its start to its suggestion" {
-  expect loaded(numbered_counting_sheet(100).replace("YT=R", "YT=")).1.lines() == [
+  expect loaded(counting_sheet().replace("YT=R", "YT=")).1.lines() == [
     "###H 7#R7 #M4# F3#A %@9H R4@F %W@% 37HL  YT= 2: 3",
     "                                                ^",
     "line 1, from character 4, isn't right: character 52 is likely meant to be 'R'",
@@ -171,7 +165,8 @@ test "a short line is shown from its start to its suggestion" {
 }
 
 test "a stray at the end of line 11 is shown in that line" {
-  expect loaded(numbered_counting_sheet(600).replace("9R4Y\n", "9R4O\n")).1.lines() == [
+  sheet = worldcode.encode_numbered_sheet(counting_save(600))
+  expect loaded(sheet.replace("9R4Y\n", "9R4O\n")).1.lines() == [
     "11: S47W NKYD SQ?D ZM=J TCAX ANFP TZDE LPPV  9R4O",
     "                                                ^",
     "character 540, 'O', doesn't belong in a code",
@@ -193,7 +188,7 @@ test "a stray anywhere in a sheet as it's written is shown in just its own line"
 
 test "a wrong line is shown from its start if its suggestion fits on the screen" (gaps: List<u8>) {
   // The first line has no Z of its own.
-  line = counting_sheet().lines()[0].replace(" ", "")
+  line = unnumbered_counting_sheet().lines()[0].replace(" ", "")
   var typed = "", shown = ""
   for place, symbol in line.char_list() {
     if shown.size < 80 {

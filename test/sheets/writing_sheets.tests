@@ -1,12 +1,15 @@
+// Writing sheets, with line numbers and without.
+
 import random
 import worldcode { encode_numbered_sheet, encode_sheet }
-import ./sheet_model
+import ../helpers/sheet_model
+import ../helpers/sheets { counting_sheet, unnumbered_counting_sheet }
 
 // These were worked out by another program. Sheets on paper depend on their never changing.
 test "a known save has a known sheet" {
   expect encode_sheet([]) == "34H="
   expect encode_sheet("my world") == "ENWK #XVG FAP= @  9SWP"
-  expect encode_sheet(List.filled_by(100, byte => u8(byte))) == """
+  expect unnumbered_counting_sheet() == """
     ###H 7#R7 #M4# F3#A %@9H R4@F %W@% 37HL  YT=R
     3HBJ D9RR 47E% P?#X 4RGK #@A3 7DK3 BAJ?  AMP9
     9#MK MBSD 9MQ3 YD%J =@SL @EAP =WW4 KFJV  #AX%
@@ -47,7 +50,7 @@ test "a known save has a known numbered sheet" {
   expect encode_numbered_sheet([]) == "1: 34H="
   expect encode_numbered_sheet("my world") == "1: ENWK #XVG FAP= @  9SWP"
 
-  counting = encode_numbered_sheet(List.filled_by(100, byte => u8(byte)))
+  counting = counting_sheet()
   expect counting.size == 244
   expect counting == """
     1: ###H 7#R7 #M4# F3#A %@9H R4@F %W@% 37HL  YT=R

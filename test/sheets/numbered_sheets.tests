@@ -1,23 +1,9 @@
 import random
 import worldcode { Suggestion, decode, decode_sheet, encode_numbered_sheet, encode_sheet }
-import ./sheet_model { Answer }
+import ../helpers/sheet_model { Answer }
+import ../helpers/sheets { answer, counting_save, counting_sheet, layouts }
 
-fn counting_save() -> List<u8> { List.filled_by(100, byte => u8(byte)) }
-fn counting_sheet() -> Text { encode_numbered_sheet(counting_save()) }
 fn first_lines(sheet: Str, count: Size) -> Text { sheet.lines()[..count].join("\n") }
-
-fn answer(typed: Str) -> Answer {
-  :save(decode_sheet(typed) catch problem { return :problem(problem) })
-}
-
-// A sheet as it's written, with no blanks, and with a line break after every character.
-fn layouts(sheet: Str) -> List<Text> {
-  [
-    sheet,
-    sheet.words().list().join(""),
-    sheet.char_list().map(character => "{character}\r\n").join(""),
-  ]
-}
 
 test "a numbered sheet reads back, but not as a plain code" {
   save = each("my world", "")
@@ -107,15 +93,29 @@ test "a line is missing even if its number was typed" {
 
 test "a mistyped numbered sheet gets the model's answer" (seed: u32, size: u8) {
   var rng = random.new(seed)
-  var typed = encode_numbered_sheet(rng.bytes(size % 70)).into_bytes()
-  for _ in 0..3 {
+  sheet = encode_numbered_sheet(rng.bytes(size % 70))
+  expect_model_answers(sheet, "0123456789:: Q", edit rng, (typed_size, edit drawn) => {
     // Half of the slips are near the start of a line.
-    near_number = 49 * rng.below(4) + rng.below(7) - 4
-    at = (if rng.below(2) == 0 { near_number } else { rng.below(200) }).floor_mod(typed.size)
-    character = "0123456789:: Q"[rng.below(14)]
+    near_number = 49 * drawn.below(4) + drawn.below(7) - 4
+    (if drawn.below(2) == 0 { near_number } else { drawn.below(200) }).floor_mod(typed_size)
+  })
+}
+
+// Makes three slips with these keys, and compares the reader with the model after each. `place_in`
+// draws a slip's place in a text of that size.
+fn expect_model_answers(
+  sheet: Str,
+  keys: Str,
+  edit rng: random.Rng,
+  place_in: fn(Int, edit random.Rng) -> Int,
+) {
+  var typed = copy sheet.bytes
+  for _ in 0..3 {
+    at = place_in(typed.size, edit rng)
+    key = keys[rng.below(keys.size)]
     match rng.below(3) {
-      0 => typed.insert(at, character)
-      1 => typed[at] = character
+      0 => typed.insert(at, key)
+      1 => typed[at] = key
       else => _ = typed.remove(at)
     }
 
@@ -305,18 +305,10 @@ test "a sheet that's mistyped near its empty rows gets the model's answer" (seed
   var rng = random.new(seed)
   sheet = encode_numbered_sheet(save_of_digits(size % 45, edit rng))
   next = sheet.lines().size + 1
-  var typed = (sheet + empty_rows(next, each(next, 40))).into_bytes()
-  for _ in 0..3 {
-    at = min(sheet.size + rng.below(8) - 5, typed.size - 1)
-    character = "0123456789: Q"[rng.below(13)]
-    match rng.below(3) {
-      0 => typed.insert(at, character)
-      1 => typed[at] = character
-      else => _ = typed.remove(at)
-    }
-
-    expect answer(typed.utf8_lossy()) == sheet_model.read(typed.utf8_lossy())
-  }
+  form = sheet + empty_rows(next, each(next, 40))
+  expect_model_answers(form, "0123456789: Q", edit rng, (typed_size, edit drawn) => {
+    min(sheet.size + drawn.below(8) - 5, typed_size - 1)
+  })
 }
 
 // README.md warns of this.

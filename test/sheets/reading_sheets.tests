@@ -1,11 +1,12 @@
+// Reading sheets that have no line numbers.
+
 import random
 import worldcode { Suggestion, alphabet, decode_sheet, encode_sheet }
-import ./sheet_model { Answer }
+import ../helpers/sheet_model
+import ../helpers/sheets { answer, layouts, unnumbered_counting_sheet, without_blanks }
+import ../helpers/slips { Slip, after_each }
 
-fn counting_sheet() -> Text { encode_sheet(List.filled_by(100, byte => u8(byte))) }
 fn zero_sheet() -> Text { encode_sheet(List.filled(100, u8(0))) }
-
-fn without_blanks(sheet: Str) -> Text { sheet.words().list().join("") }
 
 // The lines of a sheet that have these numbers, in this order.
 fn lines_of(sheet: Str, numbers: [Int]) -> Text {
@@ -16,14 +17,8 @@ fn retyped(sheet: Str, at: Size, characters: Str) -> Text {
   "{sheet[..at]}{characters}{sheet[at + characters.size..]}"
 }
 
-fn answer(typed: Str) -> Answer {
-  :save(decode_sheet(typed) catch problem { return :problem(problem) })
-}
-
 test "a sheet reads back however it's spaced" {
-  sheet = encode_sheet("my world")
-  with_crlf = sheet.char_list().map(character => "{character}\r\n").join("")
-  expect decode_sheet(each(sheet, without_blanks(sheet), with_crlf)) == "my world".bytes
+  for typed in layouts(encode_sheet("my world")) { expect decode_sheet(typed) == "my world".bytes }
 }
 
 test "a sheet gives back a save of each length up to six lines" (seed: u32) {
@@ -44,8 +39,8 @@ test "text with no symbols is missing its first line" {
 }
 
 test "one wrong character gets a suggestion, even before the later lines are typed" {
-  expect counting_sheet()[92..106] == "9#MK MBSD 9MQ3"
-  typed = retyped(counting_sheet(), 100, "Q")
+  expect unnumbered_counting_sheet()[92..106] == "9#MK MBSD 9MQ3"
+  typed = retyped(unnumbered_counting_sheet(), 100, "Q")
   expect decode_sheet(each(typed, lines_of(typed, [1, 2, 3]))) fails :wrong_line(3, 92, Suggestion {
     position: 100,
     character: 'D',
@@ -58,23 +53,27 @@ test "one wrong character gets a suggestion, even before the later lines are typ
 }
 
 test "a stray is reported before a wrong line that comes earlier" {
-  typed = retyped(retyped(counting_sheet(), 100, "Q"), 200, "O")
+  typed = retyped(retyped(unnumbered_counting_sheet(), 100, "Q"), 200, "O")
   expect decode_sheet(typed) fails :stray_character(200, 'O')
 }
 
 test "swapped neighbors make a wrong line" {
-  expect counting_sheet()[46..50] == "3HBJ"
-  expect decode_sheet(retyped(counting_sheet(), 46, "H3BJ")) fails :wrong_line(2, 46, none)
+  expect unnumbered_counting_sheet()[46..50] == "3HBJ"
+  expect decode_sheet(retyped(unnumbered_counting_sheet(), 46, "H3BJ")) fails :wrong_line(
+    2,
+    46,
+    none,
+  )
 }
 
 test "a sheet that stops early has a missing line, or a wrong one if it stops inside it" {
-  sheet = counting_sheet()
+  sheet = unnumbered_counting_sheet()
   expect decode_sheet(lines_of(sheet, [1, 2, 3]) + each("", "\n")) fails :missing_line(4)
   expect decode_sheet(sheet[..141]) fails :wrong_line(4, 138, none)
 }
 
 test "whatever follows a full last line is a wrong line" {
-  sheet = counting_sheet()
+  sheet = unnumbered_counting_sheet()
   right_elsewhere = "ZZZZ ZZZZ  " + sheet_model.check_of("ZZZZZZZZ", 6, sheet[225..], true)
   expect decode_sheet("{sheet}\n{each("#", right_elsewhere, sheet)}") fails :wrong_line(
     6,
@@ -92,7 +91,7 @@ test "lines of zeros can't be skipped, exchanged, doubled or shortened" {
 }
 
 test "lines from two sheets can't be mixed" {
-  mixed = "{lines_of(counting_sheet(), [1, 2])}\n{lines_of(zero_sheet(), [3, 4, 5])}"
+  mixed = "{lines_of(unnumbered_counting_sheet(), [1, 2])}\n{lines_of(zero_sheet(), [3, 4, 5])}"
   expect decode_sheet(mixed) fails :wrong_line(3, 92, none)
 }
 
@@ -116,24 +115,17 @@ test "only the empty save's sheet has a line that's just a check" {
   expect decode_sheet(first + line) fails :wrong_line(2, 46, none)
 }
 
-type Slip = insert(u8, Char) | insert_blank(u8) | change(u8, u8) | drop(u8) | stop(u8)
 type Slips = List<Slip> where it.size <= 4
 
-test "a mistyped sheet gets the model's answer" (seed: u32, size: u8, slips: Slips) {
-  var typed = encode_sheet(random.new(seed).bytes(size % 70)).char_list()
-  for slip in slips {
-    match slip {
-      :insert(at, character) => typed.insert(at % (typed.size + 1), character)
-      :insert_blank(at) => typed.insert(at % (typed.size + 1), Char(" \t\r\n"[at % 4]))
-      :change(at, to) => if not typed.is_empty() {
-        typed[at % typed.size] = Char(alphabet[to % 32])
-      }
-      :drop(at) => if not typed.is_empty() { typed.remove(at % typed.size) }
-      :stop(at) => typed.truncate(at)
-    }
+test "a mistyped sheet gets the model's answer" (seed: u32, size: u8, slips: Slips, stop: u8) {
+  sheet = encode_sheet(random.new(seed).bytes(size % 70))
+  texts = after_each(slips, sheet)
+  for typed in texts { expect answer(typed) == sheet_model.read(typed) }
 
-    text = Text.from_chars(typed)
-    expect answer(text) == sheet_model.read(text)
+  // The player may also have stopped part of the way through.
+  for typed in [sheet] + texts {
+    so_far = typed.first_bytes(stop)
+    expect answer(so_far) == sheet_model.read(so_far)
   }
 }
 
