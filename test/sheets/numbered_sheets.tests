@@ -1,9 +1,86 @@
+// Reading sheets that have line numbers or empty rows.
+
 import random
 import worldcode { Suggestion, decode, decode_sheet, encode_numbered_sheet, encode_sheet }
 import ../helpers/sheet_model { Answer }
 import ../helpers/sheets { answer, counting_save, counting_sheet, layouts }
 
 fn first_lines(sheet: Str, count: Size) -> Text { sheet.lines()[..count].join("\n") }
+
+fn empty_rows(first: Size, last: Size) -> Text {
+  List.filled_by(last + 1 - first, row => "\n{first + row}: ").join("")
+}
+
+// Searches for a part that's all digits, and whose check as a first line is too.
+fn part_of_digits() -> Text {
+  var rng = random.new(1)
+  loop {
+    part = List.filled_by(32, _ => "3479"[rng.below(4)]).utf8_lossy()
+    if sheet_model.check_of(part, 1, "", false).to_u64() is not none { return part }
+  }
+}
+
+// Most of this save's code is digits, so that its lines run into their numbers.
+fn save_of_digits(size: Size, edit rng: random.Rng) -> List<u8> {
+  code = List.filled_by(8 * size, _ => "347934793479Z"[rng.below(13)]).utf8_lossy()
+  copy decode(code)[..size]
+}
+
+// Makes a slip in the line with this index, and types the sheet with its numbers, and with spaces
+// in their place.
+fn with_and_without_numbers(sheet: Str, index: Size, slipped: Str) -> (Text, Text) {
+  var numbered = "", unnumbered = ""
+  for at, line in sheet.lines() {
+    (number, typed) = ("{at + 1}: ", if at == index { slipped } else { line })
+    numbered.add("{number}{typed}\n")
+    unnumbered.add("{" ".repeat(number.size)}{typed}\n")
+  }
+
+  (numbered, unnumbered)
+}
+
+// Types these digits in place of each of the lines' characters, and before each.
+fn expect_strays_named(sheet: Str, strays: Str) {
+  stray = Char(strays[0])
+  var start = 0
+  for line in sheet.lines() {
+    first = if line.find(':') is some(colon) { colon + 1 } else { 0 }
+    for at in start + first..start + line.size {
+      if sheet[at] == ' ' { continue }
+
+      for rest in [sheet[at..], sheet[at + 1..]] {
+        typed = "{sheet[..at]}{strays}{rest}"
+        expect decode_sheet(typed) fails :stray_character(at, stray)
+      }
+    }
+
+    start += line.size + 1
+  }
+}
+
+// Makes three slips with these keys, and compares the reader with the model after each. `place_in`
+// draws a slip's place in a text of that size.
+fn expect_model_answers(
+  sheet: Str,
+  keys: Str,
+  edit rng: random.Rng,
+  place_in: fn(Int, edit random.Rng) -> Int,
+) {
+  var typed = copy sheet.bytes
+  for _ in 0..3 {
+    at = place_in(typed.size, edit rng)
+    key = keys[rng.below(keys.size)]
+    match rng.below(3) {
+      0 => typed.insert(at, key)
+      1 => typed[at] = key
+      else => _ = typed.remove(at)
+    }
+
+    expect answer(typed.utf8_lossy()) == sheet_model.read(typed.utf8_lossy())
+  }
+}
+
+// Right sheets
 
 test "a numbered sheet reads back, but not as a plain code" {
   save = each("my world", "")
@@ -47,15 +124,6 @@ test "each line may have any number, or none" (seed: u32, size: u8) {
   for layout in layouts(typed + each("", "7: ", "10: ")) { expect decode_sheet(layout) == save }
 }
 
-// Searches for a part that's all digits, and whose check as a first line is too.
-fn part_of_digits() -> Text {
-  var rng = random.new(1)
-  loop {
-    part = List.filled_by(32, _ => "3479"[rng.below(4)]).utf8_lossy()
-    if sheet_model.check_of(part, 1, "", false).to_u64() is not none { return part }
-  }
-}
-
 test "a line that's all digits isn't taken for the next one's number" {
   save = decode(part_of_digits()) + [1, 2, 3]
   [first, second] = encode_sheet(save).lines() else panic("23 bytes take two lines")
@@ -64,6 +132,15 @@ test "a line that's all digits isn't taken for the next one's number" {
     for layout in layouts(typed) { expect decode_sheet(layout) == save }
   }
 }
+
+// README.md warns of this.
+test "a half-typed sheet can be the whole sheet of another save" {
+  sheet = encode_numbered_sheet(concat(["my world"]) + [23, 60, 176])
+  expect sheet == "1: ENWK #XVG FAP= @9SW P#  M=3#"
+  expect decode_sheet(sheet.trim_suffix("#  M=3#")) == "my world".bytes
+}
+
+// Wrong and missing lines
 
 test "positions count the numbers, and a wrong line starts after its own" {
   typed = counting_sheet().replace("MBSD", "MBSQ")
@@ -77,80 +154,9 @@ test "numbers are still skipped after a character or a line is left out" {
   expect decode_sheet("{sheet[..49]}{sheet[98..]}") fails :wrong_line(2, 52, none)
 }
 
-test "a colon or a digit that's no part of a number is a stray" {
-  expect decode_sheet(counting_sheet().replace("MBSD", "MBS:")) fails :stray_character(109, ':')
-  expect decode_sheet(counting_sheet().replace("MBSD", "MB5D")) fails :stray_character(108, '5')
-  expect decode_sheet("1 ENWK #XVG FAP= @  9SWP") fails :stray_character(0, '1')
-  expect decode_sheet(": 34H=") fails :stray_character(0, ':')
-  expect decode_sheet("1:: 34H=") fails :stray_character(2, ':')
-  expect decode_sheet("1: 34é=\n2:") fails :stray_character(5, 'é')
-}
-
 test "a line is missing even if its number was typed" {
   expect decode_sheet(first_lines(counting_sheet(), 3) + each("", "\n4: ")) fails :missing_line(4)
   expect decode_sheet("1:") fails :missing_line(1)
-}
-
-test "a mistyped numbered sheet gets the model's answer" (seed: u32, size: u8) {
-  var rng = random.new(seed)
-  sheet = encode_numbered_sheet(rng.bytes(size % 70))
-  expect_model_answers(sheet, "0123456789:: Q", edit rng, (typed_size, edit drawn) => {
-    // Half of the slips are near the start of a line.
-    near_number = 49 * drawn.below(4) + drawn.below(7) - 4
-    (if drawn.below(2) == 0 { near_number } else { drawn.below(200) }).floor_mod(typed_size)
-  })
-}
-
-// Makes three slips with these keys, and compares the reader with the model after each. `place_in`
-// draws a slip's place in a text of that size.
-fn expect_model_answers(
-  sheet: Str,
-  keys: Str,
-  edit rng: random.Rng,
-  place_in: fn(Int, edit random.Rng) -> Int,
-) {
-  var typed = copy sheet.bytes
-  for _ in 0..3 {
-    at = place_in(typed.size, edit rng)
-    key = keys[rng.below(keys.size)]
-    match rng.below(3) {
-      0 => typed.insert(at, key)
-      1 => typed[at] = key
-      else => _ = typed.remove(at)
-    }
-
-    expect answer(typed.utf8_lossy()) == sheet_model.read(typed.utf8_lossy())
-  }
-}
-
-test "a stray digit at a line's end isn't taken for the start of the next number" {
-  stray = each('0', '1', '2', '5', '6', '8')
-  typed = counting_sheet().replace("AMP9", "AMP{stray}")
-  expect layouts(typed).map(layout => answer(layout))
-    == [96, 75, 288].map(position => Answer.problem(:stray_character(position, stray)))
-}
-
-test "where a line has room for one more, a number's value decides whether it hides a stray" {
-  short = counting_sheet().replace("AMP9\n3:", "AMP\n54:")
-  expect decode_sheet(short) fails :wrong_line(3, 102, none)  // Line 3 happens to start with a 9.
-  expect decode_sheet(short.replace("54:", "53:")) fails :stray_character(97, '5')
-
-  save = List.filled(19, u8(0))
-  expect decode_sheet("{encode_numbered_sheet(save)}\n13:") == save
-  expect decode_sheet("{encode_numbered_sheet(save)}\n12:") fails :stray_character(48, '1')
-}
-
-// Makes a slip in the line with this index, and types the sheet with its numbers, and with spaces
-// in their place.
-fn with_and_without_numbers(sheet: Str, index: Size, slipped: Str) -> (Text, Text) {
-  var numbered = "", unnumbered = ""
-  for at, line in sheet.lines() {
-    (number, typed) = ("{at + 1}: ", if at == index { slipped } else { line })
-    numbered.add("{number}{typed}\n")
-    unnumbered.add("{" ".repeat(number.size)}{typed}\n")
-  }
-
-  (numbered, unnumbered)
 }
 
 test "a slip gets the problem that it would without the numbers" {
@@ -169,15 +175,32 @@ test "a slip gets the problem that it would without the numbers" {
   }
 }
 
-// Each of these differs only in its blanks from a sheet that has to load. See NOTES.md.
-test "a slip that only changes a number's value loads the right world" {
-  expect decode_sheet(counting_sheet().replace("AMP9", each("AMP99", "AMP95", "AMP98")))
-    == counting_save()
-  expect decode_sheet(counting_sheet().replace("AMP9\n3:", "AMP\n93:")) == counting_save()
+test "a mistyped numbered sheet gets the model's answer" (seed: u32, size: u8) {
+  var rng = random.new(seed)
+  sheet = encode_numbered_sheet(rng.bytes(size % 70))
+  expect_model_answers(sheet, "0123456789:: Q", edit rng, (typed_size, edit drawn) => {
+    // Half of the slips are near the start of a line.
+    near_number = 49 * drawn.below(4) + drawn.below(7) - 4
+    (if drawn.below(2) == 0 { near_number } else { drawn.below(200) }).floor_mod(typed_size)
+  })
 }
 
-test "a colon that's typed after a digit ends a number" {
-  expect decode_sheet(counting_sheet().replace("D9RR", "D9:R")) fails :wrong_line(2, 52, none)
+// Strays
+
+test "a colon or a digit that's no part of a number is a stray" {
+  expect decode_sheet(counting_sheet().replace("MBSD", "MBS:")) fails :stray_character(109, ':')
+  expect decode_sheet(counting_sheet().replace("MBSD", "MB5D")) fails :stray_character(108, '5')
+  expect decode_sheet("1 ENWK #XVG FAP= @  9SWP") fails :stray_character(0, '1')
+  expect decode_sheet(": 34H=") fails :stray_character(0, ':')
+  expect decode_sheet("1:: 34H=") fails :stray_character(2, ':')
+  expect decode_sheet("1: 34é=\n2:") fails :stray_character(5, 'é')
+}
+
+test "a stray digit at a line's end isn't taken for the start of the next number" {
+  stray = each('0', '1', '2', '5', '6', '8')
+  typed = counting_sheet().replace("AMP9", "AMP{stray}")
+  expect layouts(typed).map(layout => answer(layout))
+    == [96, 75, 288].map(position => Answer.problem(:stray_character(position, stray)))
 }
 
 test "a stray digit that's added before a line's last digit is named" {
@@ -185,31 +208,6 @@ test "a stray digit that's added before a line's last digit is named" {
 
   fives = encode_numbered_sheet(List.filled(21, u8(5)))
   expect decode_sheet(fives.replace("??#3", "??#83")) fails :stray_character(47, '8')
-}
-
-// Most of this save's code is digits, so that its lines run into their numbers.
-fn save_of_digits(size: Size, edit rng: random.Rng) -> List<u8> {
-  code = List.filled_by(8 * size, _ => "347934793479Z"[rng.below(13)]).utf8_lossy()
-  copy decode(code)[..size]
-}
-
-// Types these digits in place of each of the lines' characters, and before each.
-fn expect_strays_named(sheet: Str, strays: Str) {
-  stray = Char(strays[0])
-  var start = 0
-  for line in sheet.lines() {
-    first = if line.find(':') is some(colon) { colon + 1 } else { 0 }
-    for at in start + first..start + line.size {
-      if sheet[at] == ' ' { continue }
-
-      for rest in [sheet[at..], sheet[at + 1..]] {
-        typed = "{sheet[..at]}{strays}{rest}"
-        expect decode_sheet(typed) fails :stray_character(at, stray)
-      }
-    }
-
-    start += line.size + 1
-  }
 }
 
 test "the first stray digit is named wherever it's typed in a line" (seed: u32, size: u8) {
@@ -229,9 +227,30 @@ test "a stray digit is named in a line that's all digits" {
   for strays in ["0", "2", "58"] { expect_strays_named(sheet, strays) }
 }
 
-fn empty_rows(first: Size, last: Size) -> Text {
-  List.filled_by(last + 1 - first, row => "\n{first + row}: ").join("")
+// Slips that touch a number
+
+// Each of these differs only in its blanks from a sheet that has to load. See NOTES.md.
+test "a slip that only changes a number's value loads the right world" {
+  expect decode_sheet(counting_sheet().replace("AMP9", each("AMP99", "AMP95", "AMP98")))
+    == counting_save()
+  expect decode_sheet(counting_sheet().replace("AMP9\n3:", "AMP\n93:")) == counting_save()
 }
+
+test "a colon that's typed after a digit ends a number" {
+  expect decode_sheet(counting_sheet().replace("D9RR", "D9:R")) fails :wrong_line(2, 52, none)
+}
+
+test "where a line has room for one more, a number's value decides whether it hides a stray" {
+  short = counting_sheet().replace("AMP9\n3:", "AMP\n54:")
+  expect decode_sheet(short) fails :wrong_line(3, 102, none)  // Line 3 happens to start with a 9.
+  expect decode_sheet(short.replace("54:", "53:")) fails :stray_character(97, '5')
+
+  save = List.filled(19, u8(0))
+  expect decode_sheet("{encode_numbered_sheet(save)}\n13:") == save
+  expect decode_sheet("{encode_numbered_sheet(save)}\n12:") fails :stray_character(48, '1')
+}
+
+// Empty rows
 
 test "a right sheet loads from a form of forty rows" {
   typed = each("1: ", "") + "ENWK #XVG FAP= @  9SWP" + empty_rows(2, 40)
@@ -257,20 +276,6 @@ test "a line is still missing when empty rows follow" {
   expect decode_sheet(empty_rows(1, 40)) fails :missing_line(1)
 }
 
-test "a wrong number after the last line is skipped if it can be told from the line" {
-  sheet = encode_numbered_sheet("my world")
-  for number in ["02:", "50:", "12:", "02: 03:", "02: 3:"] {
-    expect decode_sheet("{sheet}\n{number}") == "my world".bytes
-  }
-
-  save = List.filled(19, u8(0))
-  expect decode_sheet("{encode_numbered_sheet(save)}\n243:{empty_rows(4, 40)}") == save
-
-  for number in ["06:", "37:", "3337:", "123457:"] {
-    expect decode_sheet("{counting_sheet()}\n{number}") == counting_save()
-  }
-}
-
 test "empty rows change no answer, for a sheet that's right or has a wrong character" (seed: u32) {
   var rng = random.new(seed)
   save = save_of_digits(rng.below(each(60, 1000)), edit rng)
@@ -292,15 +297,6 @@ test "empty rows change no answer, for a sheet that's right or has a wrong chara
   }
 }
 
-test "where a wrong number after the last line clashes with a true one, the true one wins" {
-  // This is also line 6 as 3333, and then row 7.
-  expect decode_sheet("{counting_sheet()}\n33337:") fails :wrong_line(6, 245, none)
-
-  // This is also the sheet without its last character, a 3, and then row 30.
-  sheet = encode_numbered_sheet(List.filled(569, u8(0)))
-  expect decode_sheet("{sheet}\n0:") fails :wrong_line(29, _, _)
-}
-
 test "a sheet that's mistyped near its empty rows gets the model's answer" (seed: u32, size: u8) {
   var rng = random.new(seed)
   sheet = encode_numbered_sheet(save_of_digits(size % 45, edit rng))
@@ -311,9 +307,27 @@ test "a sheet that's mistyped near its empty rows gets the model's answer" (seed
   })
 }
 
-// README.md warns of this.
-test "a half-typed sheet can be the whole sheet of another save" {
-  sheet = encode_numbered_sheet(concat(["my world"]) + [23, 60, 176])
-  expect sheet == "1: ENWK #XVG FAP= @9SW P#  M=3#"
-  expect decode_sheet(sheet.trim_suffix("#  M=3#")) == "my world".bytes
+// Wrong numbers after the last line
+
+test "a wrong number after the last line is skipped if it can be told from the line" {
+  sheet = encode_numbered_sheet("my world")
+  for number in ["02:", "50:", "12:", "02: 03:", "02: 3:"] {
+    expect decode_sheet("{sheet}\n{number}") == "my world".bytes
+  }
+
+  save = List.filled(19, u8(0))
+  expect decode_sheet("{encode_numbered_sheet(save)}\n243:{empty_rows(4, 40)}") == save
+
+  for number in ["06:", "37:", "3337:", "123457:"] {
+    expect decode_sheet("{counting_sheet()}\n{number}") == counting_save()
+  }
+}
+
+test "where a wrong number after the last line clashes with a true one, the true one wins" {
+  // This is also line 6 as 3333, and then row 7.
+  expect decode_sheet("{counting_sheet()}\n33337:") fails :wrong_line(6, 245, none)
+
+  // This is also the sheet without its last character, a 3, and then row 30.
+  sheet = encode_numbered_sheet(List.filled(569, u8(0)))
+  expect decode_sheet("{sheet}\n0:") fails :wrong_line(29, _, _)
 }
