@@ -205,6 +205,16 @@ test "the pointer is under a stray, however a sheet is laid out" (
   expect pointed_at("{indent}{before}{stray}{after}") == stray
 }
 
+test "a row whose stray would be off the screen starts forty columns before it" {
+  (status, output) = loaded(counting_sheet().replace("\n", " ").replace("MBSD", "MB5D"))
+  expect status == 1
+  expect output.lines() == [
+    "?#X 4RGK #@A3 7DK3 BAJ?  AMP9 3: 9#MK MB5D 9MQ3 YD%J =@SL @EAP =WW4 KFJV  #AX% 4",
+    "                                        ^",
+    "character 109, '5', doesn't belong in a code",
+  ]
+}
+
 test "the pointer is under a stray in a row that's too wide for the screen" {
   after = each("A", "世").repeat(100)
   for before in 0..200 { expect pointed_at("{"A".repeat(before)}8{after}") == '8' }

@@ -227,6 +227,20 @@ test "a stray digit is named in a line that's all digits" {
   for strays in ["0", "2", "58"] { expect_strays_named(sheet, strays) }
 }
 
+test "lower case is a stray, and reads once it's put into upper case" {
+  typed = "1: enwk #xvg fap= @  9swp"
+  expect decode_sheet(typed) fails :stray_character(3, 'e')
+  expect decode_sheet(typed.upper_ascii()) == "my world".bytes
+}
+
+test "a pasted no-break space, form feed or line separator is a stray" {
+  sheet = counting_sheet()
+  expect decode_sheet(sheet.replace("  YT=R", " \u{a0}YT=R")) fails :stray_character(43, '\u{a0}')
+  for stray in ['\u{c}', '\u{2028}'] {
+    expect decode_sheet(sheet.replace("\n2:", "{stray}2:")) fails :stray_character(48, stray)
+  }
+}
+
 // Slips that touch a number
 
 // Each of these differs only in its blanks from a sheet that has to load. See NOTES.md.
@@ -248,6 +262,29 @@ test "where a line has room for one more, a number's value decides whether it hi
   save = List.filled(19, u8(0))
   expect decode_sheet("{encode_numbered_sheet(save)}\n13:") == save
   expect decode_sheet("{encode_numbered_sheet(save)}\n12:") fails :stray_character(48, '1')
+}
+
+test "a number may have thirty-six digits that could be a line, but no more" {
+  line = ": ENWK #XVG FAP= @  9SWP"
+  expect decode_sheet("3".repeat(36) + line) == "my world".bytes
+  expect decode_sheet("3".repeat(37) + line) fails :wrong_line(1, 0, none)
+}
+
+test "a mistyped or padded number can be blamed as a stray" {
+  sheet = counting_sheet()
+  expect decode_sheet(sheet.replace("2:", "2;")) fails :stray_character(49, '2')
+  expect decode_sheet(sheet.replace("AMP9\n3:", "AMP\n593:")) fails :stray_character(97, '5')
+
+  padded = sheet.lines().map(line => "0{line}").join("\n")
+  expect decode_sheet(padded.replace("MBSD", "MBS")) fails :stray_character(149, '0')
+}
+
+test "a line that lacks its last character takes the 3 of the next number, 30" {
+  typed = encode_numbered_sheet(List.filled(601, u8(0))).replace("Y7WJ\n30:", "Y7W\n30:")
+  expect typed[1440..].starts_with("30:")
+
+  suggestion = Suggestion { position: 1440, character: 'J' }
+  expect decode_sheet(typed) fails :wrong_line(29, 1395, suggestion)
 }
 
 // Empty rows
@@ -274,6 +311,12 @@ test "a last line that's all digits isn't taken for an empty row's number" {
 test "a line is still missing when empty rows follow" {
   expect decode_sheet(first_lines(counting_sheet(), 3) + empty_rows(4, 40)) fails :missing_line(4)
   expect decode_sheet(empty_rows(1, 40)) fails :missing_line(1)
+}
+
+test "three digits before an empty row pass for a number, but four are a line" {
+  lines = first_lines(counting_sheet(), 2)
+  expect decode_sheet("{lines}\n3: 999{empty_rows(4, 4)}") fails :missing_line(3)
+  expect decode_sheet("{lines}\n3: 9999{empty_rows(4, 4)}") fails :wrong_line(3, 101, none)
 }
 
 test "empty rows change no answer, for a sheet that's right or has a wrong character" (seed: u32) {
@@ -321,6 +364,12 @@ test "a wrong number after the last line is skipped if it can be told from the l
   for number in ["06:", "37:", "3337:", "123457:"] {
     expect decode_sheet("{counting_sheet()}\n{number}") == counting_save()
   }
+}
+
+test "rows that skip a number are wrong numbers, and a short last line takes the 3 of 31" {
+  sheet = "1: ENWK #XVG FAP= @  9SWP"
+  expect decode_sheet(sheet + empty_rows(2, 3) + empty_rows(5, 5)) == "my world".bytes
+  expect decode_sheet(sheet + empty_rows(2, 29) + empty_rows(31, 31)) fails :wrong_line(1, 3, none)
 }
 
 test "where a wrong number after the last line clashes with a true one, the true one wins" {
