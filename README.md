@@ -263,7 +263,7 @@ The proofs are about the source. They take on trust the compiler, and the claims
 library, which has the vector operations. They also assume that memory doesn't run out.
 
 Only tested:
-- That the built code does the same on the processor's real vector instructions. test/archive.sh runs
+- That the built code does the same on the processor's real vector instructions. test/codes.sh runs
   it with and without AVX-512, on round trips and typos for a million worlds, and a round trip of
   20 MB. For codes of 1 to 200 symbols, in four layouts, it also tries each last symbol, and each
   ASCII stray and five others at each place. test/sheets.sh does the round trips and a typo each

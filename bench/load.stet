@@ -3,8 +3,8 @@
 
 import random
 import worldcode
+import ../test_programs/archive
 
-const world_count = 1_000_000
 const passes = 20
 
 // Eight groups of four characters, with the spaces between them.
@@ -30,8 +30,8 @@ fn read_with_typo(take code: Text, at: Size) {
 }
 
 fn main() {
-  var rng = random.new(2027)
-  saves = List.filled_by(world_count, _ => rng.bytes(80 + rng.below(41)))
+  saves = archive.make()
+  var rng = random.new(1)
 
   start = Clock.monotonic()
   var characters = 0

@@ -1,93 +1,34 @@
-// Takes the million-world archive to sheets and back through the built package, with and without
-// line numbers, makes slips in them, and prints how long each pass takes.
+// Times one pass of each call for sheets over the archive, and some texts that are hard to read.
 
-import random
-import worldcode {
-  SheetProblem, Suggestion, alphabet, decode_sheet, encode_numbered_sheet, encode_sheet,
+import worldcode { decode_sheet, encode_numbered_sheet, encode_sheet }
+import ../test_programs/archive
+import ./stopwatch { time }
+
+fn time_reading(name: Str, texts: [Text]) {
+  time(name, texts, typed => decode_sheet(typed).size catch _ { 0 })
 }
 
-const world_count = 1_000_000
-
-type Form = unnumbered | numbered
-
-fn Form.write(self, save: [u8]) -> Text {
-  if self is :numbered { encode_numbered_sheet(save) } else { encode_sheet(save) }
+// Types this key for the last character of line 2's check.
+fn mistyped(sheet: Str, key: Char) -> Text {
+  end = sheet.lines()[..2].join("\n").size
+  "{sheet[..end - 1]}{key}{sheet[end..]}"
 }
 
-fn check_refused(typed: Str, expected: SheetProblem) {
-  _ = decode_sheet(typed) catch problem {
-    if problem == expected { return }
-    panic("a sheet should get \"{expected}\", but got \"{problem}\"")
-  }
+fn time_sheets(form: Str, saves: [List<u8>], write: fn([u8]) -> Text) {
+  time("{form}, write", saves, save => write(save).size)
 
-  panic("a sheet should get \"{expected}\", but was accepted")
-}
-
-// Types another of the alphabet's characters for the first of a line's own at or after `from`.
-fn check_typo(sheet: Str, from: Size, edit rng: random.Rng) {
-  next = sheet.bytes.skip(from, ascii_set(" \n"))
-  line = sheet.bytes[..next].count(byte => byte == '\n') + 1
-  row = if sheet[..next].find_last('\n') is some(line_feed) { line_feed + 1 } else { 0 }
-  start = if sheet[row..].find(':') is some(colon) { row + colon + 2 } else { row }
-
-  at = max(next, start)
-  truth = alphabet.find(sheet[at]) else panic("a sheet has only symbols and blanks")
-  typed = "{sheet[..at]}{Char(alphabet[(truth + 1 + rng.below(31)) % 32])}{sheet[at + 1..]}"
-
-  suggestion = Suggestion { position: at, character: Char(sheet[at]) }
-  check_refused(typed, :wrong_line(line, start, suggestion))
-}
-
-fn time(name: Str, pass: fn() fails SheetProblem) {
-  start = Clock.monotonic()
-  pass()
-  Console.print("{name} in {(Clock.monotonic() - start).ms()} ms")
-}
-
-fn run(form: Form, saves: [List<u8>], edit rng: random.Rng) {
-  var sheets = List<Text>()
-  time("{form.name}: {world_count.with_commas()} sheets were written", () => {
-    for save in saves { sheets.push(form.write(save)) }
-  })
-
-  time("{form.name}: all came back", () => {
-    for world, sheet in sheets {
-      if decode_sheet(sheet) != saves[world] { panic("world {world} didn't come back") }
-    }
-  })
-
-  time("{form.name}: a typo in each was found", () => {
-    for sheet in sheets { check_typo(sheet, rng.below(sheet.size), edit rng) }
-  })
-
-  // Short saves take other paths through the vector code, and none is too long.
-  time("{form.name}: worlds of 0 to 79 bytes, and one of 20 MB, came back", () => {
-    for size in List.filled_by(80, size => size) + [20_000_003] {
-      save = rng.bytes(size)
-      sheet = form.write(save)
-      if decode_sheet(sheet) != save { panic("the world of {size} bytes didn't come back") }
-      check_typo(sheet, sheet.size - 1, edit rng)
-    }
-  })
+  sheets = saves.map(save => write(save))
+  time_reading("{form}, read", sheets)
+  time_reading("{form}, with a typo", sheets.map(sheet => mistyped(sheet, 'Z')))
+  time_reading("{form}, with a stray", sheets.map(sheet => mistyped(sheet, 'O')))
 }
 
 fn main() {
-  var rng = random.new(2027)
-  saves = List.filled_by(world_count, _ => rng.bytes(80 + rng.below(41)))
-  for form in Form.all { run(form, saves, edit rng) }
+  saves = archive.make()
+  time_sheets("unnumbered", saves, encode_sheet)
+  time_sheets("numbered", saves, encode_numbered_sheet)
 
-  // A reader that looked ahead for a colon from each of these would take hours.
-  time("a run of 20 million digits was refused", () => {
-    digits = "3".repeat(20_000_000)
-    for end in [":", "#1:"] { check_refused("1: {digits}{end}", :wrong_line(1, 3, none)) }
-  })
-
-  // So would one that looked through all of these rows from each row, or from each digit before
-  // them.
-  time("two million empty rows were skipped", () => {
-    rows = List.filled_by(2_000_000, row => "\n{row + 2}: ").join("")
-    sheet = encode_numbered_sheet("my world")
-    if decode_sheet(sheet + rows) != "my world".bytes { panic("the world didn't come back") }
-    check_refused("{sheet}{"1".repeat(2_000_000)}0:{rows}#1:", :wrong_line(1, 3, none))
-  })
+  time_reading("20 million digits", ["1: {"3".repeat(20_000_000)}:"])
+  rows = List.filled_by(2_000_000, row => "\n{row + 2}: ").join("")
+  time_reading("two million empty rows", [encode_numbered_sheet("my world") + rows])
 }

@@ -5,7 +5,7 @@ set -e
 folder=$(mktemp -d)
 trap 'rm -r "$folder"' EXIT
 
-stet build bench/slips.stet -o "$folder/slips"
+stet build test_programs/slips.stet -o "$folder/slips"
 timeout 120 "$folder/slips" > "$folder/report"
 cat "$folder/report"
 grep -q '^every kind of slip was nearly always caught$' "$folder/report"

@@ -1,6 +1,6 @@
 #!/bin/sh
-# Runs the million-world archive in an optimized build. The other tests run vector code a lane at a
-# time, so this is the one that tries the processor's real vector instructions.
+# Takes the million-world archive to codes and back, in an optimized build. A .tests file runs vector
+# code a lane at a time, so it takes a script to try the processor's real vector instructions.
 set -e
 
 folder=$(mktemp -d)
@@ -8,8 +8,8 @@ trap 'rm -r "$folder"' EXIT
 
 # On a processor with AVX-512, only the second build runs the AVX2 code that most players have.
 for option in "" --no-avx512; do
-  stet build bench/archive.stet $option -o "$folder/archive"
-  timeout 60 "$folder/archive" > "$folder/report"
+  stet build test_programs/codes.stet $option -o "$folder/codes"
+  timeout 60 "$folder/codes" > "$folder/report"
   cat "$folder/report"
   grep -q '^1,000,000 worlds, .* all came back$' "$folder/report"
   grep -q '^a typo in each code was reported where it was made$' "$folder/report"

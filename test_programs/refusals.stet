@@ -1,4 +1,4 @@
-// Tries what a player could get wrong, on codes of every length up to a few blocks. archive.stet
+// Tries what a player could get wrong, on codes of every length up to a few blocks. codes.stet
 // calls this, so that it runs on the processor's real vector instructions.
 
 import random
