@@ -1,18 +1,18 @@
 // The rules of NOTES.md, as laws about the calls that a game makes. They're worded without the
 // arithmetic in format.stet, so a slip there that the code shared would still break one.
 
-import ./format { without_blanks }
-import ./lemmas
-import ./number_format {
+import ./proofs/code/code_lemmas
+import ./proofs/line_numbers/empty_row_lemmas
+import ./proofs/line_numbers/hidden_stray_lemmas
+import ./proofs/line_numbers/rule_lemmas
+import ./proofs/line_numbers/skipping_lemmas
+import ./proofs/sheet/sheet_lemmas
+import ./proofs/sheet/wrong_line_lemmas
+import ./reference/format { without_blanks }
+import ./reference/number_format {
   empty_rows, ends_in_a_clash, is_digit, is_numbering, with_numbers, without_numbers,
 }
-import ./number_lemmas
-import ./numbering_lemmas
-import ./row_lemmas
-import ./sheet_format { is_position_of }
-import ./sheet_lemmas
-import ./slip_lemmas
-import ./stray_lemmas
+import ./reference/sheet_format { is_position_of }
 import ./worldcode {
   alphabet, decode, decode_sheet, encode, encode_numbered_sheet, encode_sheet, encode_spaced,
 }
@@ -22,8 +22,8 @@ pub fn decoding_gives_back_the_save(save: [u8]) -> Bool {
   claim succeeds and result
 
   (bare, spaced) = (encode(save), encode_spaced(save))
-  proof lemmas.reading_undoes_writing(bare, save)
-  proof lemmas.spacing_adds_only_blanks(spaced, bare, save)
+  proof code_lemmas.reading_undoes_writing(bare, save)
+  proof code_lemmas.spacing_adds_only_blanks(spaced, bare, save)
   decode(bare) == save and decode(spaced) == save
 }
 
@@ -36,7 +36,7 @@ pub proof fn codes_keep_to_the_alphabet(save: [u8]) {
 
   claim without_blanks(encode_spaced(save)) == encode(save)
 
-  lemmas.spacing_adds_only_blanks(encode_spaced(save), encode(save), save)
+  code_lemmas.spacing_adds_only_blanks(encode_spaced(save), encode(save), save)
 }
 
 // Rule 3: the public alphabet has nothing else, and lists each character at its value.
@@ -55,7 +55,7 @@ pub proof fn blanks_change_nothing(one: Str, other: Str) {
 // Rule 5: apart from blanks, the only text that's read as a save is that save's code.
 pub proof fn a_save_has_one_code(typed: Str) {
   claim if decode(typed) returns save { without_blanks(typed) == encode(save) } by {
-    lemmas.writing_undoes_reading(without_blanks(typed), decode(typed))
+    code_lemmas.writing_undoes_reading(without_blanks(typed), decode(typed))
   }
 }
 
@@ -68,8 +68,8 @@ pub fn a_stray_is_named(before: Str, stray: Char, after: Str) -> Bool {
 
   typed = "{before}{stray}{after}"
   prove typed.bytes == before.bytes + utf8_of(Int(stray)) + after.bytes
-  proof lemmas.is_the_first_stray(typed, before, Int(stray), after)
-  proof lemmas.characters_are_bytes(before)
+  proof code_lemmas.is_the_first_stray(typed, before, Int(stray), after)
+  proof code_lemmas.characters_are_bytes(before)
   _ = decode(typed) catch problem {
     prove problem is :stray_character(position, _) and position == before.size
     return problem == :stray_character(before.char_count(), stray)
@@ -92,15 +92,15 @@ pub proof fn a_wrong_ending_is_wrong(typed: Str, save: [u8]) {
     code[code.size - 1] != typed[position]
   }
 
-  lemmas.reading_undoes_writing(code, save)
+  code_lemmas.reading_undoes_writing(code, save)
   if decode(typed) fails :wrong_ending(position) and code.size == without_blanks(typed).size {
     bare = without_blanks(typed)
-    lemmas.blanks_go_in_parts(typed, position + 1)
+    code_lemmas.blanks_go_in_parts(typed, position + 1)
     prove without_blanks(typed[position + 1..]).size == 0
-    lemmas.blanks_go_in_parts(typed[..position + 1], position)
+    code_lemmas.blanks_go_in_parts(typed[..position + 1], position)
     prove bare.size > 0 and bare[bare.size - 1] == typed[position]
     if code[code.size - 1] == typed[position] {
-      lemmas.the_last_symbol_decides_the_ending(bare, code)
+      code_lemmas.the_last_symbol_decides_the_ending(bare, code)
     }
   }
 }
@@ -110,10 +110,10 @@ pub proof fn reading_a_sheet_gives_back_the_save(save: [u8], typed: Str) {
   require without_blanks(typed) == without_blanks(encode_sheet(save))
   claim decode_sheet(typed) == save
 
-  lemmas.reading_undoes_writing(format.code_of(save), save)
+  code_lemmas.reading_undoes_writing(format.code_of(save), save)
   sheet_lemmas.reading_undoes_writing(format.code_of(save))
   prove format.has_no_stray(typed)
-  number_lemmas.a_number_needs_a_colon(typed)
+  rule_lemmas.a_number_needs_a_colon(typed)
 }
 
 // Rule 1: so does reading a numbered sheet.
@@ -123,11 +123,11 @@ pub proof fn reading_a_numbered_sheet_gives_back_the_save(save: [u8], typed: Str
 
   code = format.code_of(save)
   (bare, lines) = (without_blanks(sheet_format.sheet_of(code)), sheet_format.line_count(code))
-  lemmas.reading_undoes_writing(code, save)
+  code_lemmas.reading_undoes_writing(code, save)
   sheet_lemmas.reading_undoes_writing(code)
-  numbering_lemmas.true_numbers_are_numbers(lines)
-  numbering_lemmas.the_writer_adds_true_numbers(code, lines)
-  numbering_lemmas.reading_undoes_numbering(bare, numbering_lemmas.true_numbers(lines), [], typed)
+  skipping_lemmas.true_numbers_are_numbers(lines)
+  skipping_lemmas.the_writer_adds_true_numbers(code, lines)
+  skipping_lemmas.reading_undoes_numbering(bare, skipping_lemmas.true_numbers(lines), [], typed)
 }
 
 // Rule 1: and so it does with all, some or none of the lines numbered, whatever the values. Any
@@ -140,9 +140,9 @@ pub proof fn any_numbering_gives_back_the_save(save: [u8], numbers: [[u8]], type
 
   claim decode_sheet(typed) == save
 
-  lemmas.reading_undoes_writing(format.code_of(save), save)
+  code_lemmas.reading_undoes_writing(format.code_of(save), save)
   sheet_lemmas.reading_undoes_writing(format.code_of(save))
-  numbering_lemmas.reading_undoes_numbering(sheet, numbers, [], typed)
+  skipping_lemmas.reading_undoes_numbering(sheet, numbers, [], typed)
 }
 
 // Rule 1: and so it does when any number of empty rows follow, with their true numbers.
@@ -155,7 +155,7 @@ pub proof fn empty_rows_change_no_save(save: [u8], numbers: [[u8]], rows: Size, 
 
   claim decode_sheet(typed) == save
 
-  lemmas.reading_undoes_writing(format.code_of(save), save)
+  code_lemmas.reading_undoes_writing(format.code_of(save), save)
   sheet_lemmas.reading_undoes_writing(format.code_of(save))
   sheet_lemmas.written_lines_add_only_blanks(
     format.code_of(save),
@@ -172,7 +172,7 @@ pub proof fn numbers_hide_no_symbol(bare: [u8], numbers: [[u8]], typed: Str) {
   require not ends_in_a_clash(bare, numbers)
   claim without_blanks(without_numbers(typed)) == bare
 
-  numbering_lemmas.reading_undoes_numbering(bare, numbers, [], typed)
+  skipping_lemmas.reading_undoes_numbering(bare, numbers, [], typed)
 }
 
 // Nor do empty rows, so those laws hold in a form too. The last line is at least a check long.
@@ -186,8 +186,8 @@ pub proof fn empty_rows_hide_no_symbol(bare: [u8], numbers: [[u8]], rows: Size, 
 
   claim without_blanks(without_numbers(typed)) == bare
 
-  if rows > 0 { row_lemmas.typed_rows_are_empty_rows(lines + 1, rows) }
-  numbering_lemmas.reading_undoes_numbering(bare, numbers, empty_rows(lines + 1, rows), typed)
+  if rows > 0 { empty_row_lemmas.typed_rows_are_empty_rows(lines + 1, rows) }
+  skipping_lemmas.reading_undoes_numbering(bare, numbers, empty_rows(lines + 1, rows), typed)
 }
 
 // Skipping numbers moves nothing, and takes only digits and colons. It leaves a text with no colon
@@ -196,13 +196,13 @@ pub proof fn only_numbers_are_skipped(typed: Str) {
   spec text = without_numbers(typed)
   claim text.size == typed.size
   claim if not typed.bytes.has(':') { text == typed.bytes } by {
-    number_lemmas.a_number_needs_a_colon(typed)
+    rule_lemmas.a_number_needs_a_colon(typed)
   }
 
   claim every i in 0..text.size {
     text[i] == typed[i] or (text[i] == ' ' and (is_digit(typed[i]) or typed[i] == ':'))
   } by {
-    number_lemmas.only_digits_and_colons_go(typed, i)
+    rule_lemmas.only_digits_and_colons_go(typed, i)
   }
 }
 
@@ -212,7 +212,7 @@ pub proof fn blanks_change_no_sheet(one: Str, other: Str) {
   claim (decode_sheet(one) succeeds) == (decode_sheet(other) succeeds)
   claim if decode_sheet(one) returns save { decode_sheet(other) == save }
 
-  numbering_lemmas.blanks_change_nothing(one, other)
+  skipping_lemmas.blanks_change_nothing(one, other)
 }
 
 // Rule 5: apart from blanks and numbers, the only text that's read as a save is that save's sheet.
@@ -224,7 +224,7 @@ pub proof fn a_save_has_one_sheet(typed: Str) {
   if decode_sheet(typed) returns save {
     bare = without_blanks(without_numbers(typed))
     sheet_lemmas.a_sheet_holds_a_code(bare)
-    lemmas.writing_undoes_reading(sheet_format.code_in(bare), save)
+    code_lemmas.writing_undoes_reading(sheet_format.code_in(bare), save)
     prove format.code_of(save) == sheet_format.code_in(bare)
     sheet_lemmas.writing_undoes_reading(bare)
   }
@@ -258,7 +258,7 @@ pub proof fn a_stray_in_a_numbered_sheet_is_named(
 
   require at < bare.size
 
-  spec numbers = numbering_lemmas.true_numbers((bare.size + 35) / 36)
+  spec numbers = skipping_lemmas.true_numbers((bare.size + 35) / 36)
   spec cut = with_numbers(bare[..at], numbers, 0).size
   spec removed = if is_added { 0 } else { 1 }
 
@@ -271,12 +271,12 @@ pub proof fn a_stray_in_a_numbered_sheet_is_named(
     and Int(character) == utf8_point(typed, position)
 
   code = format.code_of(save)
-  lemmas.reading_undoes_writing(code, save)
+  code_lemmas.reading_undoes_writing(code, save)
   sheet_lemmas.written_lines_add_only_blanks(code, sheet_format.line_count(code))
-  numbering_lemmas.the_writer_adds_true_numbers(code, sheet_format.line_count(code))
+  skipping_lemmas.the_writer_adds_true_numbers(code, sheet_format.line_count(code))
   prove (bare.size + 35) / 36 == sheet_format.line_count(code)
   prove sheet == with_numbers(bare, numbers, 0)
-  stray_lemmas.one_stray_stays(bare, at, utf8_of(Int(stray)), removed, typed, position)
+  hidden_stray_lemmas.one_stray_stays(bare, at, utf8_of(Int(stray)), removed, typed, position)
 }
 
 // Rule 4: so is the first of many, whatever else is wrong, and with empty rows or without. `slip`
@@ -303,7 +303,7 @@ pub proof fn the_first_stray_in_numbered_lines_is_named(
     and found == position
     and Int(character) == utf8_point(typed, position)
 
-  stray_lemmas.the_first_stray_stays(symbols, numbers, slip, later, typed, position)
+  hidden_stray_lemmas.the_first_stray_stays(symbols, numbers, slip, later, typed, position)
 }
 
 // Rule 7: if the first wrong line has one wrong character, the problem names that line, and
@@ -324,11 +324,11 @@ pub proof fn a_wrong_character_is_found(save: [u8], typed: Str, at: Size) {
     and is_position_of(likely.position, text, at)
     and Int(likely.character) == sheet[at]
 
-  lemmas.reading_undoes_writing(format.code_of(save), save)
+  code_lemmas.reading_undoes_writing(format.code_of(save), save)
   sheet_lemmas.reading_undoes_writing(format.code_of(save))
-  slip_lemmas.a_small_slip_makes_a_wrong_line(sheet, text, at, at)
+  wrong_line_lemmas.a_small_slip_makes_a_wrong_line(sheet, text, at, at)
   if decode_sheet(typed) fails :wrong_line(_, _, suggestion) {
-    slip_lemmas.the_truth_is_suggested(sheet, text, at, suggestion)
+    wrong_line_lemmas.the_truth_is_suggested(sheet, text, at, suggestion)
   }
 }
 
@@ -346,10 +346,10 @@ pub proof fn a_swap_is_found(save: [u8], typed: Str, at: Size) {
     and line == at / 36 + 1
     and is_position_of(start, text, at / 36 * 36)
 
-  lemmas.reading_undoes_writing(format.code_of(save), save)
+  code_lemmas.reading_undoes_writing(format.code_of(save), save)
   sheet_lemmas.reading_undoes_writing(format.code_of(save))
   prove every character in without_blanks(text) { format.is_symbol(character) }
-  slip_lemmas.a_small_slip_makes_a_wrong_line(
+  wrong_line_lemmas.a_small_slip_makes_a_wrong_line(
     sheet,
     text,
     at,
@@ -366,8 +366,8 @@ pub proof fn a_cut_is_found(save: [u8], typed: Str, lines: Size) {
 
   claim decode_sheet(typed) fails :missing_line(line) and line == lines + 1
 
-  lemmas.reading_undoes_writing(format.code_of(save), save)
+  code_lemmas.reading_undoes_writing(format.code_of(save), save)
   sheet_lemmas.reading_undoes_writing(format.code_of(save))
   prove every character in without_blanks(text) { format.is_symbol(character) }
-  slip_lemmas.a_cut_leaves_a_missing_line(sheet, text, lines)
+  wrong_line_lemmas.a_cut_leaves_a_missing_line(sheet, text, lines)
 }

@@ -5,15 +5,15 @@ pub module
 // A code comes from a player, so no index or sum may depend on its being well formed.
 must only panic explicitly
 
-import ./alphabet as letters
-import ./decoder
-import ./encoder
-import ./format
-import ./number_format
-import ./plain
+import ./code/alphabet as letters
+import ./code/decoder
+import ./code/encoder
 import ./problem
-import ./sheet
-import ./sheet_format
+import ./reference/format
+import ./reference/number_format
+import ./reference/plain
+import ./reference/sheet_format
+import ./sheet/sheet
 
 pub type Problem = problem.Problem
 pub type SheetProblem = problem.SheetProblem
