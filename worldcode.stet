@@ -13,7 +13,8 @@ import ./reference/format
 import ./reference/number_format
 import ./reference/plain
 import ./reference/sheet_format
-import ./sheet/sheet
+import ./sheet/reader
+import ./sheet/writer
 
 pub type Problem = problem.Problem
 pub type SheetProblem = problem.SheetProblem
@@ -61,7 +62,7 @@ pub fn encode_sheet(save: [u8]) -> Text {
   claim never panics
   claim result.bytes == sheet_format.sheet_of(format.code_of(save))
 
-  Text.of(sheet.write(save, is_numbered: false))
+  Text.of(writer.write(save, is_numbered: false))
 }
 
 // Returns the same sheet with each line begun by its number, as in "1: ", so that a player can find
@@ -70,7 +71,7 @@ pub fn encode_numbered_sheet(save: [u8]) -> Text {
   claim never panics
   claim result.bytes == sheet_format.numbered_sheet_of(format.code_of(save))
 
-  Text.of(sheet.write(save, is_numbered: true))
+  Text.of(writer.write(save, is_numbered: true))
 }
 
 // Returns the save that a sheet stands for. Spaces, tabs, line breaks and line numbers are skipped.
@@ -89,5 +90,5 @@ pub fn decode_sheet(typed: Str) -> List<u8> fails SheetProblem {
   claim if succeeds { format.is_save_of(result, sheet_format.code_in(bare)) }
   claim if fails problem { sheet_format.is_problem_of(problem, text) }
 
-  sheet.read(typed)
+  reader.read(typed)
 }

@@ -7,9 +7,8 @@ import ../code/spacing
 import ../proofs/line_numbers/rule_lemmas
 import ../reference/format
 import ../reference/number_format
+import ./lines { check_size, full_line }
 
-const full_line = 36
-const shortest_line = 4         // It has at least its check.
 const longest_true_number = 19  // No Int has more digits.
 const digit_set = ascii_set("0123456789")
 
@@ -103,7 +102,7 @@ inline fn place_of_digit(
   proof rule_lemmas.a_digit_moves_no_row(rows_start, bare, at, count)
   if rows_start is some(start) {
     // Digits that are too few to be a line can only be part of a wrong number.
-    is_too_short = count % full_line == 0 and start - at < shortest_line
+    is_too_short = count % full_line == 0 and start - at < check_size
     return if at == start or is_too_short { :in_empty_rows } else { :in_line }
   }
 
@@ -173,13 +172,13 @@ pub fn blank_out(typed: Str) -> Text {
 
 // Takes a text from `blank_out`, cut at its first stray. Returns whether that's a stray only
 // because true numbers follow, so that it could also start a wrong number, as in "02:".
-pub fn may_be_numbers(lines: [u8], rest: [u8]) -> Bool {
+pub fn may_be_numbers(before: [u8], rest: [u8]) -> Bool {
   claim result
-    == number_format.may_be_numbers(format.without_blanks(rest), format.without_blanks(lines).size)
+    == number_format.may_be_numbers(format.without_blanks(rest), format.without_blanks(before).size)
 
   bare = spacing.remove(rest)
   digits = bare.skip(0, digit_set)
   0 < digits < bare.size
     and bare.all(character => character.is_digit() or character == ':')
-    and not belongs_to_line(bare[..digits], spacing.remove(lines).size, :after_number)
+    and not belongs_to_line(bare[..digits], spacing.remove(before).size, :after_number)
 }

@@ -1,0 +1,105 @@
+// Reads a sheet, or says what's wrong with it. Its code still goes through the decoder, a block at
+// a time.
+
+import ../code/alphabet
+import ../code/decoder
+import ../code/spacing
+import ../problem { SheetProblem, Suggestion }
+import ../proofs/line_numbers/rule_lemmas
+import ../proofs/sheet/sheet_lemmas
+import ../reference/format
+import ../reference/number_format
+import ../reference/sheet_format
+import ./check { Bits }
+import ./line_numbers
+import ./lines { check_size, full_line, full_part, judge }
+import ./suggestions { Mend, find_mend }
+
+fn wrong_line(typed: Str, index: Size, mend: Mend?) -> SheetProblem {
+  spec size = format.without_blanks(typed).size
+  proved require full_line * index < size
+  proved require if mend is some((place, _)) { full_line * index + place < size }
+  claim result is :wrong_line(line, position, suggestion)
+    and line == index + 1
+    and sheet_format.is_position_of(position, typed, 36 * index)
+    and (suggestion is none) == (mend is none)
+    and if mend is some((place, symbol)) and suggestion is some(likely) {
+      sheet_format.is_position_of(likely.position, typed, 36 * index + place)
+        and Int(likely.character) == format.alphabet[symbol]
+    }
+
+  start = full_line * index
+  suggestion = mend.map(((place, symbol)) => Suggestion {
+    position: spacing.position_of(typed, start + place),
+    character: Char(alphabet.character_of(symbol)),
+  })
+
+  :wrong_line(index + 1, spacing.position_of(typed, start), suggestion)
+}
+
+fn read_lines(typed: Str) -> List<u8> fails SheetProblem {
+  proved require format.has_no_stray(typed)
+
+  spec unspaced = format.without_blanks(typed)
+  claim succeeds == sheet_format.is_sheet(unspaced)
+  claim if succeeds { format.is_save_of(result, sheet_format.code_in(unspaced)) }
+  claim if fails problem { sheet_format.is_problem_of(problem, typed) }
+
+  bare = spacing.remove(typed)
+  symbols = alphabet.symbols_of(bare)
+  line_count = symbols.size.ceil_div(full_line)
+
+  var code = List<u8>(), previous: Bits = 0
+  code.reserve_exact(bare.size)
+  for index in 0..line_count {
+    invariant sheet_format.goes_on_after(bare, index)
+    invariant previous == sheet_format.check_before(bare, index)
+    invariant code.size == 32 * index
+      and every i in 0..code.size { code[i] == bare[i + i / 32 * 4] }
+
+    line = symbols[full_line * index..].first_items(full_line)
+    prove line == sheet_format.line_at(bare, index)
+    verdict = judge(line, index + 1, previous)
+    if verdict is :wrong {
+      fail wrong_line(typed, index, find_mend(line, index + 1, previous))
+    }
+
+    code.extend(bare[full_line * index..][..line.size - check_size])
+    if verdict is :last {
+      if index + 1 < line_count { fail wrong_line(typed, index + 1, none) }
+      prove code == sheet_format.code_in(bare)
+      proof sheet_lemmas.a_sheet_holds_a_code(bare)
+      return decoder.read_bare(code) else panic("right lines make a code")
+    }
+
+    previous = check.from_symbols(line[full_part..])
+  }
+
+  fail SheetProblem.missing_line(line_count + 1)
+}
+
+pub fn read(typed: Str) -> List<u8> fails SheetProblem {
+  spec text = number_format.without_numbers(typed)
+  spec bare = format.without_blanks(text)
+  claim succeeds == (format.has_no_stray(text) and sheet_format.is_sheet(bare))
+  claim if succeeds { format.is_save_of(result, sheet_format.code_in(bare)) }
+  claim if fails problem { sheet_format.is_problem_of(problem, text) }
+
+  // A text with only symbols and blanks has no colon, and so no numbers.
+  if decoder.first_stray(typed) is none {
+    proof rule_lemmas.a_number_needs_a_colon(typed)
+    return read_lines(typed)
+  }
+
+  unnumbered = line_numbers.blank_out(typed)
+  if decoder.first_stray(unnumbered) is some((position, character)) {
+    stray = SheetProblem.stray_character(position, character)
+    before = unnumbered[..position]
+    if not line_numbers.may_be_numbers(before, unnumbered.bytes[position..]) { fail stray }
+
+    // Only the checks can tell a whole sheet and then "02:" from a 0 for its last character.
+    return read_lines(before) catch _ { fail stray }
+  }
+
+  read_lines(unnumbered)
+}
