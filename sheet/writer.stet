@@ -8,6 +8,8 @@ import ../reference/sheet_format
 import ./check { Bits }
 import ./lines { check_size, full_part }
 
+const gap: [Ascii; 2] = [' ', ' ']  // Between a line's last group and its check.
+
 fn spell(bits: Bits) -> [Ascii; check_size] {
   claim every k in 0..4 { result[k] == sheet_format.spelled(bits)[k] }
 
@@ -25,7 +27,7 @@ fn add_line(edit sheet: List<Ascii>, groups: [Ascii], bits: Bits) {
   claim sheet == old sheet + if groups.size == 0 { check } else { groups + [' ', ' '] + check }
 
   sheet.extend(groups)
-  if not groups.is_empty() { sheet.extend([' ', ' ']) }
+  if not groups.is_empty() { sheet.extend(gap) }
   sheet.extend(spell(bits))
 }
 
@@ -33,6 +35,15 @@ fn add_number(edit sheet: List<Ascii>, number: Size) {
   claim sheet == old sheet + decimal(number) + [':', ' ']
 
   for character in "{number}: ".bytes { sheet.push(Ascii(character)) }
+}
+
+// A line adds a gap and a check to its part of the spaced code, and its line feed takes the place
+// of a space there. No line's number is longer than the last one's.
+inline fn most_added_to_a_line(line_count: Size, is_numbered: Bool) -> Int {
+  require line_count > 0
+
+  digits = line_count.ilog10() + 1
+  gap.size + check_size + if is_numbered { digits + ": ".size } else { 0 }
 }
 
 // Each caller gets a copy in which `is_numbered` is a constant.
@@ -49,7 +60,7 @@ pub inline fn write(save: [u8], is_numbered: Bool) -> List<Ascii> {
   line_count = max(symbols.size.ceil_div(full_part), 1)
 
   var sheet = List<Ascii>(), previous: Bits = 0
-  sheet.reserve_exact(spaced.size + 6 * line_count)
+  sheet.reserve_exact(spaced.size + line_count * most_added_to_a_line(line_count, is_numbered))
   for index in 0..line_count {
     invariant previous == sheet_format.check_of(code, index - 1)
     invariant sheet
