@@ -8,11 +8,13 @@ import ./proofs/line_numbers/rule_lemmas
 import ./proofs/line_numbers/skipping_lemmas
 import ./proofs/sheet/sheet_lemmas
 import ./proofs/sheet/wrong_line_lemmas
-import ./reference/format { without_blanks }
-import ./reference/number_format {
-  empty_rows, ends_in_a_clash, is_digit, is_numbering, with_numbers, without_numbers,
-}
+import ./reference/format { are_symbols, without_blanks }
+import ./reference/number_format { is_digit, without_numbers }
 import ./reference/sheet_format { is_position_of }
+import ./reference/typing {
+  empty_rows, ends_in_a_clash, is_numbering, is_rest_of_line, reads_as_a_wrong_number, true_numbers,
+  with_numbers,
+}
 import ./worldcode {
   alphabet, decode, decode_sheet, encode, encode_numbered_sheet, encode_sheet, encode_spaced,
 }
@@ -127,7 +129,7 @@ pub proof fn reading_a_numbered_sheet_gives_back_the_save(save: [u8], typed: Str
   sheet_lemmas.reading_undoes_writing(code)
   skipping_lemmas.true_numbers_are_numbers(lines)
   skipping_lemmas.the_writer_adds_true_numbers(code, lines)
-  skipping_lemmas.reading_undoes_numbering(bare, skipping_lemmas.true_numbers(lines), [], typed)
+  skipping_lemmas.reading_undoes_numbering(bare, true_numbers(lines), [], typed)
 }
 
 // Rule 1: and so it does with all, some or none of the lines numbered, whatever the values. Any
@@ -167,7 +169,7 @@ pub proof fn empty_rows_change_no_save(save: [u8], numbers: [[u8]], rows: Size, 
 // Numbers before the lines are skipped whether or not those are right, and take no symbol with
 // them. So the laws for rules 7 and 8 hold of a numbered sheet.
 pub proof fn numbers_hide_no_symbol(bare: [u8], numbers: [[u8]], typed: Str) {
-  require every character in bare { format.is_symbol(character) }
+  require are_symbols(bare)
   require is_numbering(numbers), without_blanks(typed) == with_numbers(bare, numbers, 0)
   require not ends_in_a_clash(bare, numbers)
   claim without_blanks(without_numbers(typed)) == bare
@@ -179,7 +181,7 @@ pub proof fn numbers_hide_no_symbol(bare: [u8], numbers: [[u8]], typed: Str) {
 pub proof fn empty_rows_hide_no_symbol(bare: [u8], numbers: [[u8]], rows: Size, typed: Str) {
   spec lines = (bare.size + 35) / 36
 
-  require every character in bare { format.is_symbol(character) }
+  require are_symbols(bare)
   require bare.size <= 1 << 56, bare.size % 36 is not 1..=3
   require is_numbering(numbers), numbers.size <= lines
   require without_blanks(typed) == with_numbers(bare, numbers, 0) + empty_rows(lines + 1, rows)
@@ -258,7 +260,7 @@ pub proof fn a_stray_in_a_numbered_sheet_is_named(
 
   require at < bare.size
 
-  spec numbers = skipping_lemmas.true_numbers((bare.size + 35) / 36)
+  spec numbers = true_numbers((bare.size + 35) / 36)
   spec cut = with_numbers(bare[..at], numbers, 0).size
   spec removed = if is_added { 0 } else { 1 }
 
@@ -289,15 +291,15 @@ pub proof fn the_first_stray_in_numbered_lines_is_named(
   typed: Str,
   position: Size,
 ) {
-  require every character in symbols { format.is_symbol(character) }
+  require are_symbols(symbols)
   require is_numbering(numbers),
     symbols.size / 36 < numbers.size,
     numbers[symbols.size / 36].size > 0
   require position < typed.size, format.is_stray(typed[position]), slip.size > 0
   require without_blanks(typed.bytes[..position]) == with_numbers(symbols, numbers, 0)
   require without_blanks(typed.bytes[position..]) == slip + later
-  require number_format.is_rest_of_line(slip, later, symbols.size)
-  require not number_format.reads_as_a_wrong_number(symbols, slip, later)
+  require is_rest_of_line(slip, later, symbols.size)
+  require not reads_as_a_wrong_number(symbols, slip, later)
 
   claim decode_sheet(typed) fails :stray_character(found, character)
     and found == position
@@ -348,7 +350,7 @@ pub proof fn a_swap_is_found(save: [u8], typed: Str, at: Size) {
 
   code_lemmas.reading_undoes_writing(format.code_of(save), save)
   sheet_lemmas.reading_undoes_writing(format.code_of(save))
-  prove every character in without_blanks(text) { format.is_symbol(character) }
+  prove are_symbols(without_blanks(text))
   wrong_line_lemmas.a_small_slip_makes_a_wrong_line(
     sheet,
     text,
@@ -368,6 +370,6 @@ pub proof fn a_cut_is_found(save: [u8], typed: Str, lines: Size) {
 
   code_lemmas.reading_undoes_writing(format.code_of(save), save)
   sheet_lemmas.reading_undoes_writing(format.code_of(save))
-  prove every character in without_blanks(text) { format.is_symbol(character) }
+  prove are_symbols(without_blanks(text))
   wrong_line_lemmas.a_cut_leaves_a_missing_line(sheet, text, lines)
 }

@@ -4,6 +4,7 @@
 import masks
 import cpu/simd
 import cpu/simd512
+import ../reference/format
 import ../reference/sheet_format
 import ./row
 
@@ -53,7 +54,7 @@ pub inline fn symbol_of(character: u8) -> u8 {
 
 // The same for any number of characters, a block at a time.
 pub simd fn symbols_of(code: [u8]) -> List<Symbol> {
-  proved require every character in code { has(character) }
+  proved require format.are_symbols(code)
   claim result == sheet_format.values_of(code)
 
   simd512.enable()

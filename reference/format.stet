@@ -9,6 +9,10 @@ pub spec fn is_symbol(character: u8) -> Bool { alphabet.bytes.has(character) }
 pub spec fn is_blank(character: u8) -> Bool { character is ' ' | '\t' | '\r' | '\n' }
 pub spec fn is_stray(character: u8) -> Bool { not is_symbol(character) and not is_blank(character) }
 
+pub spec fn are_symbols(text: [u8]) -> Bool {
+  every character in text { is_symbol(character) }
+}
+
 pub spec fn without_blanks(typed: [u8]) -> [u8] {
   typed.filter(character => not is_blank(character))
 }
@@ -107,9 +111,7 @@ pub spec fn has_possible_ending(code: [u8]) -> Bool { byte_at(code, save_size(co
 
 // Whether this, which has no blanks, is the code of some save.
 pub spec fn is_code(code: [u8]) -> Bool {
-  (every character in code { is_symbol(character) })
-    and has_possible_length(code)
-    and has_possible_ending(code)
+  are_symbols(code) and has_possible_length(code) and has_possible_ending(code)
 }
 
 pub spec fn is_save_of(save: [u8], code: [u8]) -> Bool {

@@ -1,10 +1,8 @@
 // Why the reader finds empty rows only where they were typed, for the proofs of the laws. An index
 // counts lines from 0, and a row from 1. Nothing here is ever run.
 
-import ../../reference/number_format {
-  are_empty_rows, completes_a_row, empty_rows, is_digit, is_number, leading_digits, starts_with,
-  true_number,
-}
+import ../../reference/number_format { are_empty_rows, is_digit, leading_digits, true_number }
+import ../../reference/typing { completes_a_row, empty_rows, is_number, starts_with }
 import ./rule_lemmas { the_shape_of_empty_rows }
 
 pub proof fn typed_rows_are_empty_rows(row: Int, rows: Int) {

@@ -1,16 +1,19 @@
 // Why no true number hides a stray, for the proofs of the laws. Nothing here is ever run.
 
-import ../../reference/format { is_blank, is_stray, is_symbol, without_blanks }
+import ../../reference/format { are_symbols, is_blank, is_stray, is_symbol, without_blanks }
 import ../../reference/number_format {
-  blanked, first_stray, is_digit, is_numbering, is_rest_of_line, leading_digits, may_be_numbers,
-  place_after, place_of, reads_as_a_wrong_number, with_numbers, without_numbers,
+  blanked, first_stray, is_digit, leading_digits, may_be_numbers, place_after, place_of,
+  without_numbers,
 }
 import ../../reference/sheet_format { piece }
+import ../../reference/typing {
+  is_numbering, is_rest_of_line, reads_as_a_wrong_number, starts_with, true_numbers, with_numbers,
+}
 import ../../sheet/line_numbers { Place }
 import ../code/code_lemmas
-import ../sheet/sheet_lemmas { are_symbols }
+import ../sheet/sheet_lemmas
 import ./rule_lemmas { the_first_character }
-import ./skipping_lemmas { true_numbers }
+import ./skipping_lemmas
 
 proof fn blanking_stops_at_a_stray(typed: [u8], count: Int, before: Place) {
   decreases typed.size
@@ -157,7 +160,7 @@ proof fn the_next_line_has_its_number(bare: [u8], index: Int) {
 
   spec later = with_numbers(bare, true_numbers((bare.size + 35) / 36), index)
   claim if 36 * index < bare.size {
-    number_format.starts_with(later, number_format.true_number(index + 1))
+    starts_with(later, number_format.true_number(index + 1))
   } else {
     later.size == 0
   }

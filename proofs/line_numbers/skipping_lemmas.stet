@@ -1,18 +1,21 @@
 // Why the reader skips just the numbers that were put before the lines, for the proofs of the laws.
 // Nothing here is ever run.
 
-import ../../reference/format { is_blank, is_stray, is_symbol, without_blanks }
+import ../../reference/format { are_symbols, is_blank, is_stray, is_symbol, without_blanks }
 import ../../reference/number_format {
-  are_empty_rows, blanked, ends_in_a_clash, first_stray, hides_a_line, is_digit, is_rest_of_line,
-  is_number, is_numbering, leading_digits, may_be_numbers, next_row, place_after, place_of,
-  start_of_empty_rows, starts_with_number, true_number, with_numbers, without_numbers,
+  are_empty_rows, blanked, first_stray, is_digit, leading_digits, may_be_numbers, next_row,
+  place_after, place_of, start_of_empty_rows, starts_with_number, true_number, without_numbers,
 }
 import ../../reference/sheet_format {
   is_sheet, line_count, numbered_lines, piece, sheet_of, written_line,
 }
+import ../../reference/typing {
+  ends_in_a_clash, hides_a_line, is_number, is_numbering, is_rest_of_line, true_numbers,
+  with_numbers,
+}
 import ../../sheet/line_numbers { Place }
 import ../code/code_lemmas
-import ../sheet/sheet_lemmas { are_symbols }
+import ../sheet/sheet_lemmas
 import ./empty_row_lemmas {
   a_line_is_no_row, a_number_is_no_row, ends_in_no_row, is_no_row, rows_hold_no_line,
 }
@@ -354,16 +357,6 @@ pub proof fn reading_undoes_numbering(bare: [u8], numbers: [[u8]], rows: [u8], t
 
   prove kept(without_blanks(typed), 0, :in_line) == bare
   blanks_can_go_first(typed)
-}
-
-pub spec fn true_numbers(lines: Int) -> [[u8]] {
-  opaque
-
-  require lines >= 0
-  claim result.size == lines
-  claim every index in 0..lines { result[index] == decimal(index + 1) + [':'] }
-
-  range_list(0, lines).map(index => decimal(index + 1) + [':'])
 }
 
 pub proof fn true_numbers_are_numbers(lines: Int) {

@@ -1,7 +1,7 @@
 // Facts about sheets, for the proofs of the code and of the laws. Nothing here is ever run.
 
 import ../../reference/check_format { Bits, Symbol, effect, joined, mark, remainder, seed }
-import ../../reference/format { is_code, is_symbol, without_blanks }
+import ../../reference/format { are_symbols, is_code, is_symbol, without_blanks }
 import ../../reference/sheet_format {
   can_become, can_end_with, check_before, check_of, code_in, grouped, has_line, is_line, is_sheet,
   line_at, line_count, piece, sheet_of, spelled, values_of, written_line, written_lines,
@@ -79,17 +79,13 @@ pub proof fn the_last_part_decides(code: [u8], index: Int) {
 }
 
 pub proof fn a_sheet_holds_a_code(bare: [u8]) {
-  require is_sheet(bare), every character in bare { is_symbol(character) }
+  require is_sheet(bare), are_symbols(bare)
   claim is_code(code_in(bare))
 
   last = (bare.size - 1) / 36
   (line, code) = (line_at(bare, last), code_in(bare))
   prove line.size >= 4 and can_end_with(line[..line.size - 4], last + 1)
   the_last_part_decides(code, last)
-}
-
-pub spec fn are_symbols(text: [u8]) -> Bool {
-  every character in text { is_symbol(character) }
 }
 
 spec fn bare_line(code: [u8], index: Int) -> [u8] {
@@ -175,7 +171,7 @@ pub proof fn reading_undoes_writing(code: [u8]) {
   require is_code(code)
 
   spec bare = without_blanks(sheet_of(code))
-  claim every character in bare { is_symbol(character) }
+  claim are_symbols(bare)
   claim is_sheet(bare) and code_in(bare) == code
 
   written_lines_add_only_blanks(code, line_count(code))
@@ -210,7 +206,7 @@ proof fn right_lines_are_as_written(bare: [u8], count: Int) {
 }
 
 pub proof fn writing_undoes_reading(bare: [u8]) {
-  require is_sheet(bare), every character in bare { is_symbol(character) }
+  require is_sheet(bare), are_symbols(bare)
   claim without_blanks(sheet_of(code_in(bare))) == bare
 
   code = code_in(bare)
