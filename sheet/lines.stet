@@ -1,8 +1,10 @@
 // A sheet is a code that's cut into lines, each of which ends with a check. This gives a line's
-// size, and says whether one is right.
+// size, and says which lines are right. An index counts lines from 0, and a number from 1.
 
 import ../code/alphabet { Symbol }
 import ../code/decoder
+import ../code/spacing
+import ../reference/format
 import ../reference/sheet_format
 import ./check { Bits }
 
@@ -39,4 +41,62 @@ pub fn judge(line: [Symbol], number: Size, previous: Bits) -> Verdict {
   remainder = remainder_of(line, number, previous)
   if remainder == 0 and part.size == full_part { return :goes_on }
   if remainder == check.last_mark and can_end_with(part, number) { :last } else { :wrong }
+}
+
+// A text with no numbers and no strays, cut into lines.
+pub type Lines { pub readonly bare: List<u8>, symbols: List<Symbol> }
+  claim format.are_symbols(@bare) and @symbols == sheet_format.values_of(@bare)
+
+pub inline fn Lines.new(typed: [u8]) -> Lines {
+  proved require format.has_no_stray(typed)
+  claim result.bare == format.without_blanks(typed)
+
+  bare = spacing.remove(typed)
+  symbols = alphabet.symbols_of(bare)
+  Lines { bare, symbols }
+}
+
+pub inline fn Lines.at(self, index: Size) -> [Symbol] {
+  proved require full_line * index < @bare.size
+  claim result == sheet_format.line_at(@bare, index)
+
+  @symbols[full_line * index..].first_items(full_line)
+}
+
+pub inline fn Lines.check_before(self, index: Size) -> Bits {
+  proved require full_line * index < @bare.size
+  claim result == sheet_format.check_before(@bare, index)
+
+  if index == 0 { return 0 }
+  check.from_symbols(@symbols[full_line * index - check_size..full_line * index])
+}
+
+// Why some lines aren't a whole sheet, with the index of the line that shows it.
+pub type Fault = wrong(Size) | after_last(Size) | missing(Size)
+
+pub fn Lines.first_fault(self) -> Fault? {
+  claim (result is none) == sheet_format.is_sheet(@bare)
+  claim if result is some(fault) {
+    match fault {
+      :wrong(index) => 36 * index < @bare.size
+        and sheet_format.goes_on_after(@bare, index)
+        and not sheet_format.has_line(@bare, index, false)
+        and not sheet_format.has_line(@bare, index, true)
+      :after_last(index) => 36 * index < @bare.size and sheet_format.ends_after(@bare, index)
+      :missing(index) => 36 * index == @bare.size and sheet_format.goes_on_after(@bare, index)
+    }
+  }
+
+  line_count = @bare.size.ceil_div(full_line)
+  for index in 0..line_count {
+    invariant sheet_format.goes_on_after(@bare, index)
+
+    match judge(@at(index), index + 1, @check_before(index)) {
+      :goes_on => {}
+      :last => return if index + 1 < line_count { :after_last(index + 1) } else { none }
+      :wrong => return :wrong(index)
+    }
+  }
+
+  :missing(line_count)
 }

@@ -10,9 +10,8 @@ import ../proofs/sheet/sheet_lemmas
 import ../reference/format
 import ../reference/number_format
 import ../reference/sheet_format
-import ./check { Bits }
 import ./line_numbers
-import ./lines { check_size, full_line, full_part, judge }
+import ./lines { Lines, check_size, full_line }
 import ./suggestions { Mend, find_mend }
 
 fn wrong_line(typed: Str, index: Size, mend: Mend?) -> SheetProblem {
@@ -37,6 +36,23 @@ fn wrong_line(typed: Str, index: Size, mend: Mend?) -> SheetProblem {
   :wrong_line(index + 1, spacing.position_of(typed, start), suggestion)
 }
 
+fn without_checks(bare: [u8]) -> List<u8> {
+  proved require sheet_format.is_sheet(bare)
+  claim result == sheet_format.code_in(bare)
+
+  var code = List<u8>()
+  code.reserve_exact(bare.size)
+  for index in 0..bare.size.ceil_div(full_line) {
+    invariant code.size == min(32 * index, sheet_format.code_in(bare).size)
+      and every i in 0..code.size { code[i] == bare[i + i / 32 * 4] }
+
+    line = bare[full_line * index..].first_items(full_line)
+    code.extend(line[..line.size - check_size])
+  }
+
+  code
+}
+
 fn read_lines(typed: Str) -> List<u8> fails SheetProblem {
   proved require format.has_no_stray(typed)
 
@@ -45,37 +61,18 @@ fn read_lines(typed: Str) -> List<u8> fails SheetProblem {
   claim if succeeds { format.is_save_of(result, sheet_format.code_in(unspaced)) }
   claim if fails problem { sheet_format.is_problem_of(problem, typed) }
 
-  bare = spacing.remove(typed)
-  symbols = alphabet.symbols_of(bare)
-  line_count = symbols.size.ceil_div(full_line)
-
-  var code = List<u8>(), previous: Bits = 0
-  code.reserve_exact(bare.size)
-  for index in 0..line_count {
-    invariant sheet_format.goes_on_after(bare, index)
-    invariant previous == sheet_format.check_before(bare, index)
-    invariant code.size == 32 * index
-      and every i in 0..code.size { code[i] == bare[i + i / 32 * 4] }
-
-    line = symbols[full_line * index..].first_items(full_line)
-    prove line == sheet_format.line_at(bare, index)
-    verdict = judge(line, index + 1, previous)
-    if verdict is :wrong {
-      fail wrong_line(typed, index, find_mend(line, index + 1, previous))
+  lines = Lines(typed)
+  if lines.first_fault() is some(fault) {
+    fail match fault {
+      :wrong(index) =>
+        wrong_line(typed, index, find_mend(lines.at(index), index + 1, lines.check_before(index)))
+      :after_last(index) => wrong_line(typed, index, none)
+      :missing(index) => SheetProblem.missing_line(index + 1)
     }
-
-    code.extend(bare[full_line * index..][..line.size - check_size])
-    if verdict is :last {
-      if index + 1 < line_count { fail wrong_line(typed, index + 1, none) }
-      prove code == sheet_format.code_in(bare)
-      proof sheet_lemmas.a_sheet_holds_a_code(bare)
-      return decoder.read_bare(code) else panic("right lines make a code")
-    }
-
-    previous = check.from_symbols(line[full_part..])
   }
 
-  fail SheetProblem.missing_line(line_count + 1)
+  proof sheet_lemmas.a_sheet_holds_a_code(lines.bare)
+  decoder.read_bare(without_checks(lines.bare)) else panic("right lines make a code")
 }
 
 pub fn read(typed: Str) -> List<u8> fails SheetProblem {
