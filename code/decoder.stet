@@ -196,7 +196,8 @@ inline fn read_as(code: [u8], is_spaced: Bool) -> List<u8>? {
 pub simd fn read_bare(code: [u8]) -> List<u8>? { read_as(code, false) }
 simd fn read_spaced(code: [u8]) -> List<u8>? { read_as(code, true) }
 
-const allowed = ascii_set_where(character => alphabet.has(character) or spacing.has(character))
+// The characters that aren't strays.
+pub const allowed = ascii_set_where(character => alphabet.has(character) or spacing.has(character))
 
 // Returns the position of the first character that's neither a symbol nor a blank, and which it is.
 pub inline fn first_stray(code: Str) -> (Size, Char)? {

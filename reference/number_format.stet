@@ -2,9 +2,11 @@
 // is ever run, and it shares no helper or constant with the code that it judges. A count is of the
 // lines' own characters that came before.
 
-import ../sheet/line_numbers { Place }
 import ./format { is_blank, is_stray, is_symbol, without_blanks }
 import ./sheet_format { is_sheet }
+
+// Where a reader is. It's after a number from the colon until the line's first character.
+pub spec type Place = in_line | in_number | after_number | in_empty_rows
 
 pub spec fn is_digit(character: u8) -> Bool { '0' <= character <= '9' }
 

@@ -74,7 +74,7 @@ pub inline fn Lines.check_before(self, index: Size) -> Bits {
 // Why some lines aren't a whole sheet, with the index of the line that shows it.
 pub type Fault = wrong(Size) | after_last(Size) | missing(Size)
 
-pub fn Lines.first_fault(self) -> Fault? {
+pub inline fn Lines.first_fault(self) -> Fault? {
   claim (result is none) == sheet_format.is_sheet(@bare)
   claim if result is some(fault) {
     match fault {
@@ -99,4 +99,21 @@ pub fn Lines.first_fault(self) -> Fault? {
   }
 
   :missing(line_count)
+}
+
+// Moves each line's part of the code up to the one before, over the checks.
+pub inline fn Lines.into_code(take self) -> List<u8> {
+  spec bare = old @bare
+  proved require sheet_format.is_sheet(@bare)
+  claim result == sheet_format.code_in(bare)
+
+  var code = take @bare
+  line_count = code.size.ceil_div(full_line)
+  for index in 1..line_count {
+    start = full_line * index
+    code.copy_items(start, full_part * index, min(code.size - start - check_size, full_part))
+  }
+
+  code.truncate(code.size - check_size * line_count)
+  code
 }

@@ -11,7 +11,7 @@ import ../reference/format
 import ../reference/number_format
 import ../reference/sheet_format
 import ./line_numbers
-import ./lines { Lines, check_size, full_line }
+import ./lines { Lines, full_line }
 import ./suggestions { Mend, find_mend }
 
 fn wrong_line(typed: Str, index: Size, mend: Mend?) -> SheetProblem {
@@ -36,23 +36,6 @@ fn wrong_line(typed: Str, index: Size, mend: Mend?) -> SheetProblem {
   :wrong_line(index + 1, spacing.position_of(typed, start), suggestion)
 }
 
-fn without_checks(bare: [u8]) -> List<u8> {
-  proved require sheet_format.is_sheet(bare)
-  claim result == sheet_format.code_in(bare)
-
-  var code = List<u8>()
-  code.reserve_exact(bare.size)
-  for index in 0..bare.size.ceil_div(full_line) {
-    invariant code.size == min(32 * index, sheet_format.code_in(bare).size)
-      and every i in 0..code.size { code[i] == bare[i + i / 32 * 4] }
-
-    line = bare[full_line * index..].first_items(full_line)
-    code.extend(line[..line.size - check_size])
-  }
-
-  code
-}
-
 fn read_lines(typed: Str) -> List<u8> fails SheetProblem {
   proved require format.has_no_stray(typed)
 
@@ -72,7 +55,7 @@ fn read_lines(typed: Str) -> List<u8> fails SheetProblem {
   }
 
   proof sheet_lemmas.a_sheet_holds_a_code(lines.bare)
-  decoder.read_bare(without_checks(lines.bare)) else panic("right lines make a code")
+  decoder.read_bare(lines.into_code()) else panic("right lines make a code")
 }
 
 pub fn read(typed: Str) -> List<u8> fails SheetProblem {
@@ -90,12 +73,7 @@ pub fn read(typed: Str) -> List<u8> fails SheetProblem {
 
   unnumbered = line_numbers.blank_out(typed)
   if decoder.first_stray(unnumbered) is some((position, character)) {
-    stray = SheetProblem.stray_character(position, character)
-    before = unnumbered[..position]
-    if not line_numbers.may_be_numbers(before, unnumbered.bytes[position..]) { fail stray }
-
-    // Only the checks can tell a whole sheet and then "02:" from a 0 for its last character.
-    return read_lines(before) catch _ { fail stray }
+    fail SheetProblem.stray_character(position, character)
   }
 
   read_lines(unnumbered)

@@ -2,14 +2,13 @@
 
 import ../../reference/format { are_symbols, is_blank, is_stray, is_symbol, without_blanks }
 import ../../reference/number_format {
-  blanked, first_stray, is_digit, leading_digits, may_be_numbers, place_after, place_of,
+  Place, blanked, first_stray, is_digit, leading_digits, may_be_numbers, place_after, place_of,
   without_numbers,
 }
 import ../../reference/sheet_format { piece }
 import ../../reference/typing {
   is_numbering, is_rest_of_line, reads_as_a_wrong_number, starts_with, true_numbers, with_numbers,
 }
-import ../../sheet/line_numbers { Place }
 import ../code/code_lemmas
 import ../sheet/sheet_lemmas
 import ./rule_lemmas { the_first_character }

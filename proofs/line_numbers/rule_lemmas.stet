@@ -3,10 +3,9 @@
 
 import ../../reference/format { is_blank, is_symbol, without_blanks }
 import ../../reference/number_format {
-  are_digits_and_colons, are_empty_rows, blanked, is_digit, leading_digits, next_row, place_after,
-  place_of, start_of_empty_rows, without_numbers,
+  Place, are_digits_and_colons, are_empty_rows, blanked, is_digit, leading_digits, next_row,
+  place_after, place_of, start_of_empty_rows, without_numbers,
 }
-import ../../sheet/line_numbers { Place }
 
 pub proof fn the_first_character(typed: [u8]) {
   require typed.size > 0
@@ -54,21 +53,6 @@ pub proof fn where_empty_rows_start(bare: [u8], count: Int) {
       prove not are_empty_rows(bare[1..][own - 1..], next_row(count + 1 + (own - 1)))
     }
   }
-}
-
-// Whether this is where the empty rows start, if any follow the digits from `at` on.
-pub spec fn is_start_of_rows(start: Size?, bare: [u8], at: Int, count: Int) -> Bool {
-  require 0 <= at <= bare.size
-
-  own = start_of_empty_rows(bare[at..], count) else return start is none
-  start is some(found) and found == at + own
-}
-
-pub proof fn a_digit_moves_no_row(start: Size?, bare: [u8], at: Int, count: Int) {
-  require 0 <= at < bare.size, is_digit(bare[at]), is_start_of_rows(start, bare, at, count)
-  claim (start is some(found) and found == at) or is_start_of_rows(start, bare, at + 1, count + 1)
-
-  prove bare[at..][1..] == bare[at + 1..]
 }
 
 proof fn nothing_is_blanked(typed: [u8], count: Int) {

@@ -3,7 +3,7 @@
 
 import ../../reference/format { are_symbols, is_blank, is_stray, is_symbol, without_blanks }
 import ../../reference/number_format {
-  are_empty_rows, blanked, first_stray, is_digit, leading_digits, may_be_numbers, next_row,
+  Place, are_empty_rows, blanked, first_stray, is_digit, leading_digits, may_be_numbers, next_row,
   place_after, place_of, start_of_empty_rows, starts_with_number, true_number, without_numbers,
 }
 import ../../reference/sheet_format {
@@ -13,7 +13,6 @@ import ../../reference/typing {
   ends_in_a_clash, hides_a_line, is_number, is_numbering, is_rest_of_line, true_numbers,
   with_numbers,
 }
-import ../../sheet/line_numbers { Place }
 import ../code/code_lemmas
 import ../sheet/sheet_lemmas
 import ./empty_row_lemmas {
