@@ -101,20 +101,33 @@ fn next_number(bare: [u8], count: Size, follows_number: Bool) -> Span? {
   // A line has only symbols, so a number has to start by the time that those end.
   symbols_end = bare.skip(0, symbol_set)
   colon = bare.skip(symbols_end, digit_set)
-  if bare.get(colon) != ':' { return none }
-  first_digit = bare[..symbols_end].trim_end_chars(digit_set).size
-
-  if find_empty_rows(bare[first_digit..], colon - first_digit, count + first_digit) is some(own) {
-    start = first_digit + own
-    return if start <= symbols_end { Span { start, end: bare.size } } else { none }
+  if bare.get(colon) != ':' {
+    proof finder_lemmas.no_colon_is_found(bare, symbols_end, colon, count, follows_number)
+    return none
   }
 
-  for start in first_digit..min(symbols_end + 1, colon) {
-    if not belongs_to_line(bare[start..colon], count + start, follows_number and start == 0) {
-      return Span { start, end: colon + 1 }
+  first = bare[..symbols_end].trim_end_chars(digit_set).size
+  prove finder_lemmas.is_first_run(bare, first, colon)
+  proof finder_lemmas.nothing_starts_before(bare, first, colon, count, follows_number)
+  if find_empty_rows(bare[first..], colon - first, count + first) is some(own) {
+    proof finder_lemmas.the_places_before_empty_rows(bare, first, colon, count, follows_number)
+    if first + own <= symbols_end {
+      proof finder_lemmas.a_number_is_found(bare, first + own, bare.size, count, follows_number)
+      return Span { start: first + own, end: bare.size }
+    }
+  } else {
+    for start in first..min(symbols_end + 1, colon) {
+      invariant finder_lemmas.is_in_lines(bare, start, count, follows_number)
+
+      proof finder_lemmas.the_place_before_a_colon(bare, first, start, colon, count, follows_number)
+      if not belongs_to_line(bare[start..colon], count + start, follows_number and start == 0) {
+        proof finder_lemmas.a_number_is_found(bare, start, colon + 1, count, follows_number)
+        return Span { start, end: colon + 1 }
+      }
     }
   }
 
+  proof finder_lemmas.no_number_is_found(bare, symbols_end, count, follows_number)
   none
 }
 
@@ -126,6 +139,10 @@ fn mark_numbers(take bare: List<u8>) -> List<u8> {
 
   var at: Size = 0, count: Size = 0
   while next_number(bare[at..], count, follows_number: at > 0) is some(number) {
+    invariant bare.size == (old bare).size and count <= at <= bare.size
+    invariant bare[at..] == (old bare)[at..]
+    invariant number_format.blanked(old bare, 0, :in_line)
+      == bare[..at] + number_format.blanked(bare[at..], count, finder_lemmas.place_before(at > 0))
     decreases bare.size - at
 
     for i in at + number.start..at + number.end { bare[i] = ' ' }
@@ -143,6 +160,12 @@ fn type_over(typed: [u8], marked: [u8]) -> List<u8> {
 
   var text = copy typed, at: Size = 0
   for position, character in typed {
+    invariant at <= marked.size
+      and text.size == typed.size
+      and text[position..] == typed[position..]
+    invariant finder_lemmas.typed_over(typed, marked)
+      == text[..position] + finder_lemmas.typed_over(typed[position..], marked[at..])
+
     if at == marked.size { break }
     if spacing.has(character) { continue }
     text[position] = marked[at]
@@ -179,13 +202,18 @@ fn is_number_after_sheet(before: [u8], after: [u8]) -> Bool {
 pub fn blank_out(typed: Str) -> Text {
   claim result.bytes == number_format.without_numbers(typed)
 
-  var text = type_over(typed, mark_numbers(spacing.remove(typed)))
+  marked = mark_numbers(spacing.remove(typed))
+  proof finder_lemmas.blanks_can_come_back(typed, marked, 0, :in_line)
+  var text = type_over(typed, marked)
   stray = text.skip(0, decoder.allowed)
+  prove stray == number_format.first_stray(text)
   if is_number_after_sheet(text[..stray], text[stray..]) {
     for edit character in text[stray..] {
       if not spacing.has(character) { character = ' ' }
     }
   }
 
+  prove text == number_format.without_numbers(typed)
+  proof rule_lemmas.blanking_leaves_text(typed)
   text.into_text() else panic("only ASCII was changed")
 }

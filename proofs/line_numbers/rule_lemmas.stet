@@ -132,8 +132,13 @@ pub proof fn only_digits_and_colons_go(typed: [u8], at: Int) {
   only_digits_and_colons_are_blanked(typed, 0, :in_line, at)
 }
 
-pub proof fn blanking_leaves_text(typed: [u8], text: [u8]) {
-  require is_utf8(typed), text.size == typed.size
-  require every i in 0..text.size { text[i] == typed[i] or (text[i] == ' ' and typed[i] < 128) }
+pub proof fn blanking_leaves_text(typed: [u8]) {
+  require is_utf8(typed)
+
+  spec text = without_numbers(typed)
   claim is_utf8(text)
+
+  prove every i in 0..text.size { text[i] == typed[i] or (text[i] == ' ' and typed[i] < 128) } by {
+    only_digits_and_colons_go(typed, i)
+  }
 }
