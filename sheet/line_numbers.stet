@@ -30,7 +30,6 @@ fn are_empty_rows(bare: [u8], first: Size) -> Bool {
 
   var rest = bare, number: Int = first
   loop {
-    invariant first <= number <= first + bare.size - rest.size
     invariant number_format.are_empty_rows(rest, number)
       == number_format.are_empty_rows(bare, first)
     decreases rest.size
@@ -107,7 +106,6 @@ fn next_number(bare: [u8], count: Size, follows_number: Bool) -> Span? {
   }
 
   first = bare[..symbols_end].trim_end_chars(digit_set).size
-  prove finder_lemmas.is_first_run(bare, first, colon)
   proof finder_lemmas.nothing_starts_before(bare, first, colon, count, follows_number)
   if find_empty_rows(bare[first..], colon - first, count + first) is some(own) {
     proof finder_lemmas.the_places_before_empty_rows(bare, first, colon, count, follows_number)
@@ -139,7 +137,6 @@ fn mark_numbers(take bare: List<u8>) -> List<u8> {
 
   var at: Size = 0, count: Size = 0
   while next_number(bare[at..], count, follows_number: at > 0) is some(number) {
-    invariant bare.size == (old bare).size and count <= at <= bare.size
     invariant bare[at..] == (old bare)[at..]
     invariant number_format.blanked(old bare, 0, :in_line)
       == bare[..at] + number_format.blanked(bare[at..], count, finder_lemmas.place_before(at > 0))
@@ -160,9 +157,6 @@ fn type_over(typed: [u8], marked: [u8]) -> List<u8> {
 
   var text = copy typed, at: Size = 0
   for position, character in typed {
-    invariant at <= marked.size
-      and text.size == typed.size
-      and text[position..] == typed[position..]
     invariant finder_lemmas.typed_over(typed, marked)
       == text[..position] + finder_lemmas.typed_over(typed[position..], marked[at..])
 

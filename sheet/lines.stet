@@ -89,6 +89,7 @@ pub inline fn Lines.first_fault(self) -> Fault? {
 
   line_count = @bare.size.ceil_div(full_line)
   for index in 0..line_count {
+    // The lines so far are right, and none of them is the last.
     invariant sheet_format.goes_on_after(@bare, index)
 
     match judge(@at(index), index + 1, @check_before(index)) {

@@ -83,9 +83,6 @@ proof fn a_number_ends_in_a_colon(bare: [u8], at: Int, end: Int, count: Int, fol
 
   rest = bare[at..]
   where_empty_rows_start(rest, count + at)
-  prove leading_digits(rest) <= end - at
-  prove start_of_empty_rows(rest, count + at) is none
-  prove not starts_with_number(rest, count + at, place_before(follows_number and at == 0))
 }
 
 pub proof fn nothing_starts_before(
@@ -102,8 +99,6 @@ pub proof fn nothing_starts_before(
   prove every at in 0..first { place_at(bare, at, count, follows_number) is :in_line } by {
     a_number_ends_in_a_colon(bare, at, first - 1, count, follows_number)
   }
-
-  a_number_ends_in_a_colon(bare, end, end, count, follows_number)
 }
 
 proof fn digits_move_no_row(bare: [u8], count: Int, skipped: Int) {
@@ -119,12 +114,7 @@ proof fn digits_move_no_row(bare: [u8], count: Int, skipped: Int) {
     later is none
   }
 
-  if skipped > 0 {
-    digits_move_no_row(bare[1..], count + 1, skipped - 1)
-    prove bare[1..][skipped - 1..] == bare[skipped..]
-  } else {
-    prove bare[skipped..] == bare
-  }
+  if skipped > 0 { digits_move_no_row(bare[1..], count + 1, skipped - 1) }
 }
 
 pub proof fn the_places_before_empty_rows(
@@ -149,7 +139,6 @@ pub proof fn the_places_before_empty_rows(
         == if at == first + own { Place.in_empty_rows } else { Place.in_line }
     } by {
       digits_move_no_row(bare[first..], count + first, at - first)
-      prove bare[first..][at - first..] == bare[at..]
     }
   }
 }
@@ -174,9 +163,6 @@ pub proof fn the_place_before_a_colon(
     }
 
   digits_move_no_row(bare[first..], count + first, at - first)
-  prove bare[first..][at - first..] == bare[at..]
-  prove leading_digits(bare[at..]) == colon - at
-  prove bare[at..][..colon - at] == bare[at..colon]
 }
 
 proof fn symbols_are_kept(bare: [u8], end: Int, count: Int, follows_number: Bool) {
@@ -192,10 +178,6 @@ proof fn symbols_are_kept(bare: [u8], end: Int, count: Int, follows_number: Bool
     symbols_are_kept(bare, last, count, follows_number)
     prove without_blanks(bare[last..]) == bare[last..] and bare[last..][1..] == bare[end..]
     prove place_at(bare, last, count, follows_number) is :in_line
-    prove blanked(bare[last..], count + last, place_before(follows_number and last == 0))
-      == [bare[last]] + blanked(bare[end..], count + end, :in_line)
-  } else {
-    prove bare[end..] == bare
   }
 }
 
@@ -209,7 +191,6 @@ pub proof fn no_number_is_found(bare: [u8], end: Int, count: Int, follows_number
   symbols_are_kept(bare, end, count, follows_number)
   prove without_blanks(bare[end..]) == bare[end..]
   prove if end < bare.size { place_at(bare, end, count, follows_number) is :in_line }
-  prove blanked(bare[end..], count + end, place_before(follows_number and end == 0)) == bare[end..]
 }
 
 pub proof fn no_colon_is_found(bare: [u8], end: Int, stop: Int, count: Int, follows_number: Bool) {
@@ -244,12 +225,7 @@ proof fn a_number_is_blanked(bare: [u8], size: Int, count: Int, before: Place) {
   claim blanked(bare, count, before)
     == repeated_byte(' ', size) + blanked(bare[size..], count, :after_number)
 
-  prove without_blanks(bare) == bare
-  if size > 1 {
-    prove place_after(bare[0], place) == place and place_of(bare[1..], count, place) == place
-    a_number_is_blanked(bare[1..], size - 1, count, place)
-    prove bare[1..][size - 1..] == bare[size..]
-  }
+  if size > 1 { a_number_is_blanked(bare[1..], size - 1, count, place) }
 }
 
 pub proof fn a_number_is_found(bare: [u8], start: Int, end: Int, count: Int, follows_number: Bool) {
@@ -266,7 +242,6 @@ pub proof fn a_number_is_found(bare: [u8], start: Int, end: Int, count: Int, fol
     count + start,
     place_before(follows_number and start == 0),
   )
-  prove bare[start..][end - start..] == bare[end..]
 }
 
 proof fn the_same_is_typed(typed: [u8], marked: [u8]) {
@@ -275,7 +250,6 @@ proof fn the_same_is_typed(typed: [u8], marked: [u8]) {
   claim typed_over(typed, marked) == typed
 
   if typed.size > 0 and marked.size > 0 {
-    the_first_character(typed)
     the_same_is_typed(typed[1..], if is_blank(typed[0]) { marked } else { marked[1..] })
   }
 }
@@ -290,7 +264,6 @@ pub proof fn blanks_can_come_back(typed: [u8], marked: [u8], count: Int, before:
   claim typed_over(typed, marked) == blanked(typed, count, before)
 
   if typed.size > 0 {
-    the_first_character(typed)
     prove without_blanks(bare) == bare
     place = place_of(bare, count, before)
     later = marked[min(1, marked.size)..]

@@ -23,7 +23,6 @@ pub proof fn the_shape_of_empty_rows(bare: [u8], number: Int) {
   claim are_digits_and_colons(bare) and bare[bare.size - 1] == ':'
 
   number_reads_back(number, 0)
-  prove bare[digits] == ':' and bare[..digits] == decimal(number)
   if digits + 1 < bare.size { the_shape_of_empty_rows(bare[digits + 1..], number + 1) }
 }
 
@@ -47,11 +46,6 @@ pub proof fn where_empty_rows_start(bare: [u8], count: Int) {
     the_shape_of_empty_rows(bare, next_row(count))
   } else if digits > 0 {
     where_empty_rows_start(bare[1..], count + 1)
-    prove every own in 1..(start else digits) {
-      not are_empty_rows(bare[own..], next_row(count + own))
-    } by {
-      prove not are_empty_rows(bare[1..][own - 1..], next_row(count + 1 + (own - 1)))
-    }
   }
 }
 
@@ -62,7 +56,6 @@ proof fn nothing_is_blanked(typed: [u8], count: Int) {
 
   if typed.size > 0 {
     where_empty_rows_start(without_blanks(typed), count)
-    prove place_of(without_blanks(typed), count, :in_line) is :in_line
     nothing_is_blanked(typed[1..], if is_blank(typed[0]) { count } else { count + 1 })
   }
 }
@@ -109,7 +102,6 @@ proof fn only_digits_and_colons_are_blanked(typed: [u8], count: Int, before: Pla
   spec left = blanked(typed, count, before)[at]
   claim left == typed[at] or (left == ' ' and (is_digit(typed[at]) or typed[at] == ':'))
 
-  the_first_character(typed)
   if bare.size > 0 { the_next_place(bare, count, before) }
   place = place_of(bare, count, before)
   if at > 0 {

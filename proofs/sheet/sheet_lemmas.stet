@@ -132,9 +132,7 @@ pub proof fn written_lines_add_only_blanks(code: [u8], count: Int) {
     written_lines_add_only_blanks(code, count - 1)
     a_written_line_adds_only_blanks(code, count - 1)
     before = without_blanks(written_lines(code, count - 1))
-    prove before.size == 36 * (count - 1)
     prove every index in 0..count - 1 { piece(bare, 36, index) == piece(before, 36, index) }
-    prove piece(bare, 36, count - 1) == bare_line(code, count - 1)
   }
 }
 
@@ -152,7 +150,6 @@ proof fn the_next_line(bare: [u8], code: [u8], index: Int) {
   claim has_line(bare, index, is_last) == (piece(bare, 36, index) == bare_line(code, index))
 
   if index > 0 {
-    prove piece(bare, 36, index - 1) == bare_line(code, index - 1)
     a_check_has_one_spelling(check_of(code, index - 1), bare[36 * index - 4..36 * index])
   }
 
@@ -196,11 +193,9 @@ proof fn right_lines_are_as_written(bare: [u8], count: Int) {
 
   a_sheet_holds_a_code(bare)
   last = (bare.size - 1) / 36
-  prove line_at(bare, last).size >= 4 and (last == 0 or line_at(bare, last).size > 4)
   prove line_count(code) == last + 1 and bare.size == code.size + 4 * (last + 1)
   if count > 0 {
     right_lines_are_as_written(bare, count - 1)
-    prove has_line(bare, count - 1, count == line_count(code))
     the_next_line(bare, code, count - 1)
   }
 }
