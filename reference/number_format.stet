@@ -21,7 +21,7 @@ pub spec fn leading_digits(text: [u8]) -> Int {
   if text.size > 0 and is_digit(text[0]) { 1 + leading_digits(text[1..]) } else { 0 }
 }
 
-// Whether the first of the digits before a colon is a line's own character, as NOTES.md has it.
+// Whether the first of the digits before a colon is a line's own, by NOTES.md's rules B to F.
 pub spec fn belongs_to_line(digits: [u8], count: Int, place: Place) -> Bool {
   (room, next) = (36 - count % 36, signed_decimal(count / 36 + 2))
   own = digits.size - next.size
@@ -66,6 +66,7 @@ pub spec fn start_of_empty_rows(bare: [u8], count: Int) -> Int? {
 }
 
 // What the first character of a text with no blanks is part of, given the place just before it.
+// Rule A comes first.
 pub spec fn place_of(bare: [u8], count: Int, before: Place) -> Place {
   opaque
 
@@ -110,7 +111,7 @@ pub spec fn may_be_numbers(bare: [u8], count: Int) -> Bool {
 }
 
 // What was typed, with spaces in place of its line numbers. A digit between a whole sheet and its
-// empty rows is part of a wrong number, and not a stray.
+// empty rows is part of a wrong number, and not a stray, which is rule G.
 pub spec fn without_numbers(typed: [u8]) -> [u8] {
   opaque
 

@@ -78,17 +78,17 @@ fn belongs_to_line(digits: [u8], count: Size, follows_number: Bool) -> Bool {
   if digits.size <= room { return false }
   if digits[..room].all(alphabet.has) { return true }
 
-  // E: either the line has a stray, such as a 5 for its last S, or it's short and a number such as
-  // 10 comes next. Only the number's value can tell those apart. Strays that were added make a line
-  // too long, but where none is begun, this is a long number.
+  // E and F: either the line has a stray, such as a 5 for its last S, or it's short and a number
+  // such as 10 comes next. Only the number's value can tell those apart. Strays that were added
+  // make a line too long, but where none is begun, this is a long number.
   line = digits.strip_suffix("{next_true_number(count + room)}") else return false
   line.size == room or (line.size > room and (room < full_line or follows_number))
 }
 
 // Where a number is in a text with no blanks, with its colon. Empty rows count as one number.
-data Span { start: Size, end: Size }
+data Span { start: Size, end: Size } where start < end
 
-// Returns none if a stray or the text's end comes first.
+// Returns the text's first number, or none if a stray or the text's end comes before one starts.
 fn next_number(bare: [u8], count: Size, follows_number: Bool) -> Span? {
   proved require finder_lemmas.has_no_blank(bare), count + bare.size <= 1 << 48
   claim if result is some(number) {
@@ -105,6 +105,7 @@ fn next_number(bare: [u8], count: Size, follows_number: Bool) -> Span? {
     return none
   }
 
+  // The rules are about all the digits before that colon, and some of those may be symbols.
   first = bare[..symbols_end].trim_end_chars(digit_set).size
   proof finder_lemmas.nothing_starts_before(bare, first, colon, count, follows_number)
   if find_empty_rows(bare[first..], colon - first, count + first) is some(own) {
@@ -142,6 +143,7 @@ fn mark_numbers(take bare: List<u8>) -> List<u8> {
       == bare[..at] + number_format.blanked(bare[at..], count, finder_lemmas.place_before(at > 0))
     decreases bare.size - at
 
+    // These are so few that a loop is faster than `fill`.
     for i in at + number.start..at + number.end { bare[i] = ' ' }
     count += number.start
     at += number.end
