@@ -109,12 +109,15 @@ pub inline fn Lines.into_code(take self) -> List<u8> {
   claim result == sheet_format.code_in(bare)
 
   var code = take @bare
-  line_count = code.size.ceil_div(full_line)
-  for index in 1..line_count {
-    start = full_line * index
-    code.copy_items(start, full_part * index, min(code.size - start - check_size, full_part))
+  last = (code.size - 1) / full_line
+  last_part = code.size - full_line * last - check_size
+
+  // The full lines have a loop of their own, since a copy of a fixed size is faster.
+  for index in 1..last {
+    code.copy_items(full_line * index, full_part * index, full_part)
   }
 
-  code.truncate(code.size - check_size * line_count)
+  code.copy_items(full_line * last, full_part * last, last_part)
+  code.truncate(full_part * last + last_part)
   code
 }
