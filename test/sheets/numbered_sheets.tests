@@ -243,7 +243,7 @@ test "a pasted no-break space, form feed or line separator is a stray" {
 
 // Slips that touch a number
 
-// Each of these differs only in its blanks from a sheet that has to load. See NOTES.md.
+// Each of these differs only in its blanks from a sheet that has to load. See README.md's limits.
 test "a slip that only changes a number's value loads the right world" {
   expect decode_sheet(counting_sheet().replace("AMP9", each("AMP99", "AMP95", "AMP98")))
     == counting_save()
