@@ -114,6 +114,11 @@ pub inline fn Lines.into_code(take self) -> List<u8> {
 
   // The full lines have a loop of their own, since a copy of a fixed size is faster.
   for index in 1..last {
+    // The parts so far are in place, and the lines after them haven't been touched.
+    invariant code.size == bare.size
+      and (every i in 0..min(32 * index, code.size) { code[i] == bare[i + i / 32 * 4] })
+      and every i in 32 * index..code.size { code[i] == bare[i] }
+
     code.copy_items(full_line * index, full_part * index, full_part)
   }
 
