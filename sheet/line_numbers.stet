@@ -116,6 +116,7 @@ fn next_number(bare: [u8], count: Size, follows_number: Bool) -> Span? {
     }
   } else {
     for start in first..min(symbols_end + 1, colon) {
+      // All that comes before this digit is the lines' own.
       invariant finder_lemmas.is_in_lines(bare, start, count, follows_number)
 
       proof finder_lemmas.the_place_before_a_colon(bare, first, start, colon, count, follows_number)

@@ -275,8 +275,6 @@ pub proof fn blanks_can_come_back(typed: [u8], marked: [u8], count: Int, before:
         == [' '] + blanked(bare[1..], count, place_after(typed[0], place))
       blanks_can_come_back(typed[1..], later, count, place_after(typed[0], place))
     } else if is_symbol(typed[0]) {
-      prove bare[1..] == without_blanks(typed[1..])
-      prove blanked(bare, count, before) == [typed[0]] + blanked(bare[1..], count + 1, place)
       blanks_can_come_back(typed[1..], later, count + 1, place)
     } else {
       prove blanked(bare, count, before) == bare

@@ -131,8 +131,6 @@ pub proof fn written_lines_add_only_blanks(code: [u8], count: Int) {
   if count > 0 {
     written_lines_add_only_blanks(code, count - 1)
     a_written_line_adds_only_blanks(code, count - 1)
-    before = without_blanks(written_lines(code, count - 1))
-    prove every index in 0..count - 1 { piece(bare, 36, index) == piece(before, 36, index) }
   }
 }
 
